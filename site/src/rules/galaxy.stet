@@ -2,7 +2,7 @@
 // among its four quarters, whenever it's asked.
 import ./dice { Dice, key_of, mix }
 import ./spiral { Spiral }
-import ./square { Corner, Point, Square, light_years, squares_across, whole_galaxy }
+import ./square { Corner, Point, Square, light_years, whole_galaxy }
 
 pub const total_stars = 1_000_000_000
 
@@ -17,8 +17,8 @@ pub type Galaxy {
   pub readonly seed: Text,
   pub readonly spiral: Spiral,
   key: u32,
-  // For each depth down to the surveyed one, the mass of each square, row by row.
-  survey: Frozen<List<List<F64>>>,
+  // The mass of each square, down to the surveyed depth.
+  survey: Frozen<Map<Int, F64>>,
 }
 
 // The brightest star of a region, which is passed down to the quarter that it lies in. That lets a
@@ -36,10 +36,7 @@ pub type Region {
 pub fn Galaxy.new(seed: Str) -> Galaxy {
   key = key_of(seed)
   spiral = Spiral(mix(key, 0))
-  var survey = List.filled_by(surveyed_depth + 1, depth => {
-    List.filled(squares_across[depth] * squares_across[depth], 0.0)
-  })
-
+  var survey = Map<Int, F64>()
   _ = weigh(spiral, whole_galaxy, edit survey)
   Galaxy { seed, spiral, key: mix(key, 1), survey: Frozen.of(survey) }
 }
@@ -53,6 +50,7 @@ pub fn Galaxy.whole(self) -> Region {
 
 pub fn Galaxy.quarters(self, region: Region) -> [Region; 4] {
   require not region.square.is_sector()
+  claim never panics
   claim region.star_count
     == result[0].star_count + result[1].star_count + result[2].star_count + result[3].star_count
   claim every corner in 0..4 { result[corner].square == region.square.quarter(corner) }
@@ -71,6 +69,7 @@ pub fn Galaxy.quarters(self, region: Region) -> [Region; 4] {
 pub fn Galaxy.region(self, square: Square) -> Region {
   claim result.square == square
   claim identical(result, dealt_to(self, square))
+  decreases square.depth
 
   if square.depth == 0 { return @whole() }
   @quarters(@region(square.parent()))[square.corner()]
@@ -78,6 +77,7 @@ pub fn Galaxy.region(self, square: Square) -> Region {
 
 spec fn dealt_to(galaxy: Galaxy, square: Square) -> Region {
   claim result.square == square
+  decreases square.depth
 
   if square.depth == 0 { return galaxy.whole() }
   galaxy.quarters(dealt_to(galaxy, square.parent()))[square.corner()]
@@ -138,6 +138,8 @@ fn Galaxy.weights(self, region: Region) -> [Weight; 4] {
 }
 
 fn Region.quarter(self, corner: Corner, star_count: StarCount, heir: Corner) -> Region {
+  require not @square.is_sector()
+
   square = @square.quarter(corner)
   key = mix(@key, u32(corner))
   beacon = if corner == heir { @beacon } else { new_beacon(key, square, star_count) }
@@ -159,12 +161,11 @@ pub fn somewhere_in(square: Square, edit dice: Dice) -> Point {
 
 // Masses are only compared between squares of one depth.
 fn Galaxy.mass(self, square: Square) -> F64 {
-  if square.depth > surveyed_depth { return density_in(@spiral, square) }
-  @survey[square.depth][survey_index(square)]
+  @survey.get(square.number()) else density_in(@spiral, square)
 }
 
 // Records the mass of a square, and of each surveyed square inside it.
-fn weigh(spiral: Spiral, square: Square, edit survey: List<List<F64>>) -> F64 {
+fn weigh(spiral: Spiral, square: Square, edit survey: Map<Int, F64>) -> F64 {
   var mass = 0.0
   if square.depth == surveyed_depth {
     mass = density_in(spiral, square)
@@ -172,11 +173,9 @@ fn weigh(spiral: Spiral, square: Square, edit survey: List<List<F64>>) -> F64 {
     for corner in 0..4 { mass += weigh(spiral, square.quarter(corner), edit survey) }
   }
 
-  survey[square.depth][survey_index(square)] = mass
+  survey[square.number()] = mass
   mass
 }
-
-fn survey_index(square: Square) -> Int { square.row * squares_across[square.depth] + square.column }
 
 fn density_in(spiral: Spiral, square: Square) -> F64 {
   center = square.center()

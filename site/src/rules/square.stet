@@ -43,6 +43,9 @@ pub fn Square.around(point: Point, depth: Depth) -> Square? {
   Square { depth, column, row }
 }
 
+// A number that no other square has, which is quicker than a Square as a Map's key.
+pub fn Square.number(self) -> Int { (@depth * 4096 + @row) * 4096 + @column }
+
 pub fn Square.is_sector(self) -> Bool { @depth == sector_depth }
 pub fn Square.side(self) -> Int { side_at(@depth) }
 pub fn Square.west(self) -> Int { @column * @side() - galaxy_side / 2 }
