@@ -21,16 +21,16 @@ pub type Galaxy {
   survey: Frozen<Map<Int, F64>>,
 }
 
-// The brightest star of a region, which is passed down to the quarter that it lies in. That lets a
-// map show real stars from any height. About one star in `rarity` is as bright.
-pub data Beacon { position: Point, rarity: F64 }
+// A star, as it looks from far away. About one star in `rarity` is as bright.
+pub data Light { position: Point, rarity: F64 }
 
-// An empty region's beacon means nothing.
 pub type Region {
   pub readonly square: Square,
   pub readonly star_count: StarCount,
   pub readonly key: u32,
-  pub readonly beacon: Beacon,
+  // The region's brightest star, if it has any. It's passed down to the quarter that it lies in,
+  // which lets a map show real stars from any height.
+  pub readonly beacon: Light,
 }
 
 pub fn Galaxy.new(seed: Str) -> Galaxy {
@@ -44,7 +44,7 @@ pub fn Galaxy.new(seed: Str) -> Galaxy {
 pub fn Galaxy.whole(self) -> Region {
   claim result.square == whole_galaxy and result.star_count == 1_000_000_000
 
-  beacon = new_beacon(@key, whole_galaxy, total_stars)
+  beacon = new_beacon(@key, whole_galaxy, total_stars, F64(total_stars))
   Region { square: whole_galaxy, star_count: total_stars, key: @key, beacon }
 }
 
@@ -142,14 +142,19 @@ fn Region.quarter(self, corner: Corner, star_count: StarCount, heir: Corner) -> 
 
   square = @square.quarter(corner)
   key = mix(@key, u32(corner))
-  beacon = if corner == heir { @beacon } else { new_beacon(key, square, star_count) }
+  beacon = if corner == heir {
+    @beacon
+  } else {
+    new_beacon(key, square, star_count, @beacon.rarity)
+  }
+
   Region { square, star_count, key, beacon }
 }
 
-fn new_beacon(key: u32, square: Square, star_count: StarCount) -> Beacon {
+fn new_beacon(key: u32, square: Square, star_count: StarCount, top_rarity: F64) -> Light {
   var dice = Dice(mix(key, 5))
   position = somewhere_in(square, edit dice)
-  Beacon { position, rarity: F64(star_count) / dice.between(0.25, 1.0) }
+  Light { position, rarity: min(F64(star_count) / dice.between(0.25, 1.0), top_rarity) }
 }
 
 pub fn somewhere_in(square: Square, edit dice: Dice) -> Point {
