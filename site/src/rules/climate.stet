@@ -68,7 +68,10 @@ fn air_kept(radius: Radius, kelvin: Int) -> Int {
   grip * grip / 51
 }
 
-fn boiling_point(pressure: Int) -> Int { 300 + (max(pressure, 0) * 284_000).isqrt().isqrt() }
+// Past 220 atmospheres, more pressure doesn't raise it.
+fn boiling_point(pressure: Int) -> Int {
+  300 + (pressure.clamp(0, 22_000) * 284_000).isqrt().isqrt()
+}
 
 fn surface_of(radius: Radius, pressure: Int, kelvin: Int) -> Surface {
   // A larger planet keeps more water, and far from the star even a small one is made of ice.
