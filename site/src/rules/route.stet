@@ -1,0 +1,43 @@
+// What the ship can do in one jump, and chains of such jumps.
+import ./square { units_per_light_year }
+import ./star { Star }
+
+pub const jump_light_years = 5
+pub const jump_range = jump_light_years * units_per_light_year
+
+pub fn can_jump(from: Star, to: Star) -> Bool {
+  spec across = from.position().x - to.position().x
+  spec down = from.position().y - to.position().y
+  claim result == (from.address != to.address and across * across + down * down <= 5_000 * 5_000)
+
+  from.address != to.address
+    and from.position().squared_distance(to.position()) <= jump_range * jump_range
+}
+
+// The first star is where the route starts.
+pub type Route { pub readonly stars: List<Star> }
+  claim @stars.size >= 2
+  claim every stop in 1..@stars.size { can_jump(@stars[stop - 1], @stars[stop]) }
+
+// It's none unless the ship could fly it.
+pub fn Route.through(take stars: List<Star>) -> Route? {
+  if stars.size < 2 { return none }
+  for stop in 1..stars.size {
+    if not can_jump(stars[stop - 1], stars[stop]) { return none }
+  }
+
+  Route { stars }
+}
+
+pub fn Route.start(self) -> Star { @stars[0] }
+pub fn Route.end(self) -> Star { @stars[@stars.size - 1] }
+pub fn Route.jumps(self) -> Int { @stars.size - 1 }
+
+pub fn Route.light_years(self) -> F64 {
+  var total = 0.0
+  for stop in 1..@stars.size {
+    total += @stars[stop - 1].position().light_years_to(@stars[stop].position())
+  }
+
+  total
+}

@@ -1,0 +1,66 @@
+import ./address { Address }
+import ./star { star_at }
+
+fn brightest(galaxy: Galaxy, column: Int) -> Star {
+  star_at(galaxy, Address { column, row: 2048, number: 1 }) else panic("the sector has stars")
+}
+
+// All the stars of a star's sector and the eight around it.
+fn surroundings(galaxy: Galaxy, star: Star) -> List<Star> {
+  var stars = List<Star>()
+  for column in star.address.column - 1..=star.address.column + 1 {
+    for row in star.address.row - 1..=star.address.row + 1 {
+      stars += stars_in(galaxy.region(Square { depth: sector_depth, column, row }))
+    }
+  }
+
+  stars
+}
+
+// A slow model, which measures between every pair of stars.
+fn fewest_jumps(stars: [Star], start: Star, most: Int) -> Map<Address, Int> {
+  var found = Map<Address, Int>(), ring: List<Star> = [start]
+  for jumps in 0..=most {
+    for star in ring { found[star.address] = jumps }
+    ring = stars.filter(star => {
+      not found.has(star.address)
+        and ring.any(near => near.position().light_years_to(star.position()) <= 5.0)
+    })
+  }
+
+  found
+}
+
+test "the search reaches each star once, by its fewest jumps" {
+  galaxy = Galaxy("quiet")
+  start = brightest(galaxy, each(2600, 2750, 2900, 3100, 3400, 3700))
+  var search = Search(start), found = Map<Address, Int>()
+  while search.next(galaxy) is some(stop) and stop.jumps <= 6 {
+    expect not found.has(stop.star.address)
+    expect (search.route_to(stop)?.jumps() else 0) == stop.jumps
+    found[stop.star.address] = stop.jumps
+  }
+
+  expect found == fewest_jumps(surroundings(galaxy, start), start, 6)
+}
+
+test "a long route joins its two stars by short jumps, and doesn't wander" {
+  galaxy = Galaxy("quiet")
+  column = each(2045, 2600, 2750)
+  (from, to) = (brightest(galaxy, column), brightest(galaxy, column + 6))
+  route = plot_route(galaxy, from, to) else panic("the stars are thick here")
+  expect route.start() == from and route.end() == to
+  straight = from.position().light_years_to(to.position())
+  expect straight <= route.light_years() <= min(1.3 * straight, 5.0 * F64(route.jumps()))
+}
+
+test "no route is plotted to the start, across the empty rim, or beyond the navigator's range" {
+  galaxy = Galaxy("quiet")
+  (from, to) = each((2600, 2600), (3750, 3752), (2600, 2610))
+  expect plot_route(galaxy, brightest(galaxy, from), brightest(galaxy, to)) is none
+}
+
+test "a chain with a gap in it isn't a route" {
+  galaxy = Galaxy("quiet")
+  expect Route.through([brightest(galaxy, 2600), brightest(galaxy, 2602)]) is none
+}
