@@ -14,6 +14,7 @@ const plotting_effort = 3_000
 pub data Stop { star: Star, jumps: Int, came_from: Int? }
 
 pub type Search {
+  pub readonly start: Star,
   goal: Point?,
   stops: List<Stop>,
   // The stops that haven't been looked out from, each with a guess at the jumps in all.
@@ -25,13 +26,15 @@ pub type Search {
 
 // With no goal, the search reaches stars in order of how few jumps they take.
 pub fn Search.new(start: Star, goal: Point? = none) -> Search {
-  var search = Search { goal, stops: [] }
+  var search = Search { start, goal, stops: [] }
   search.reach(Stop { star: start, jumps: 0, came_from: none })
   search
 }
 
 // The first stop is the start. It's none once every star within reach has been given.
 pub fn Search.next(edit self, galaxy: Galaxy) -> Stop? {
+  claim identical(@start, old @start)
+
   (_, index) = try @frontier.pop((a, b) => a < b)
   stop = @stops[index]
   here = stop.star.position()
@@ -49,15 +52,17 @@ pub fn Search.next(edit self, galaxy: Galaxy) -> Stop? {
   stop
 }
 
-// It's none for the start, which takes no jumps.
+// It's none for the start itself, which takes no jumps.
 pub fn Search.route_to(self, stop: Stop) -> Route? {
-  var stars: List<Star> = [stop.star], earlier = stop.came_from
-  while earlier is some(index) {
-    stars.push(@stops[index].star)
-    earlier = @stops[index].came_from
+  claim if result is some(route) { identical(route.start(), @start) }
+
+  var backward = List<Star>(), current = stop
+  while current.came_from is some(index) {
+    backward.push(current.star)
+    current = @stops[index]
   }
 
-  Route.through(stars.reversed())
+  Route.through([@start] + backward.reversed())
 }
 
 // Finds a short route, though not always the shortest.
@@ -85,7 +90,7 @@ fn Search.chart(edit self, galaxy: Galaxy, point: Point) {
   if @charted_sectors.has(sector.number()) { return }
   @charted_sectors.add(sector.number())
   for star in stars_in(galaxy.region(sector)) {
-    if star.address == @stops[0].star.address { continue }
+    if star.address == @start.address { continue }
     @unreached.get_or_insert(cell_beside(star.position(), 0, 0), []).push(star)
   }
 }
