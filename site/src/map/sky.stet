@@ -4,6 +4,7 @@ import extra/gestures
 import ../paint/glow { empty_space }
 import ../paint/pen { Pen }
 import ../state/telescope
+import ./draw_stars { draw_starfield }
 import ./tiles
 
 // The canvas is drawn again whenever any of these changes.
@@ -57,4 +58,5 @@ fn draw(pen: Pen) {
   pen.fill_style = empty_space.css()
   pen.fill_rect(0, 0, camera.width, camera.height)
   tiles.draw_glow(pen, camera)
+  draw_starfield(pen, camera, telescope.starfield)
 }

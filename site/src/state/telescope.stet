@@ -2,6 +2,7 @@
 import router
 import extra/gestures { Motion }
 import ../map/camera { Camera, galaxy_shot }
+import ../map/starfield { Starfield }
 import ../rules/galaxy { Galaxy }
 
 const first_seed = "quiet"
@@ -11,6 +12,7 @@ pub live seed = router.query("galaxy") else first_seed
 pub live galaxy = Galaxy(@seed)
 
 pub var camera = Camera { shot: galaxy_shot, width: 800.0, height: 600.0 }
+pub live starfield = Starfield(@galaxy, @camera)
 
 pub fn resize(width: F64, height: F64) {
   @camera.width = max(width, 1.0)
