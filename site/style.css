@@ -2,16 +2,81 @@
 
 @palette { color: #e9b866 }
 
-:root {
+:root, .dark {
   --font-heading: "Iowan Old Style", "Palatino Linotype", Palatino, Georgia, "Liberation Serif", serif;
+  --radius: 10px;
   --space: #04050c;
+  --background: #0b0d18;
+  --card: #131626;
+  --popover: #131626;
+  --border: #242940;
+  --foreground: #e9eaf2;
+  --muted-foreground: #9aa1bc;
+  --gold: #e9b866;
 }
 
 body { margin: 0; background: var(--space); }
 
+/* The map fills the window, apart from a desk at its side. */
 .observatory {
   position: fixed;
   inset: 0;
   display: grid;
-  grid-template: minmax(0, 1fr) / minmax(0, 1fr);
+  grid-template: minmax(0, 1fr) / minmax(0, 1fr) min(24rem, 44vw);
+}
+
+.window { position: relative; overflow: hidden; }
+
+.desk {
+  display: flex;
+  flex-direction: column;
+  min-height: 0;
+  background: var(--background);
+  border-left: 1px solid var(--border);
+}
+
+.page {
+  display: grid;
+  flex: 1;
+  grid-template-columns: minmax(0, 1fr);
+  grid-auto-rows: max-content;
+  gap: 16px;
+  margin: 0;
+  padding: 20px;
+  overflow-y: auto;
+}
+
+.page :is(h2, h3, p, ul, dl) { margin: 0; }
+.page h2 { font: 400 1.8rem / 1.2 var(--font-heading); overflow-wrap: anywhere; }
+.page small { color: var(--muted-foreground); }
+
+.page .eyebrow {
+  color: var(--gold);
+  font: 500 0.7rem / 1.6 var(--font-sans);
+  letter-spacing: 0.07em;
+  text-transform: uppercase;
+}
+
+/* A tile is a row or a cell that leads somewhere. */
+.tile {
+  display: flex;
+  align-items: center;
+  gap: 12px;
+  width: 100%;
+  padding: 10px 12px;
+  color: inherit;
+  text-align: start;
+  text-decoration: none;
+  background: var(--card);
+  border: 1px solid transparent;
+  border-radius: var(--radius);
+}
+
+:is(a, button).tile:hover { border-color: var(--gold); }
+
+@media (max-width: 720px) and (orientation: portrait) {
+  .observatory { grid-template: minmax(0, 1fr) 45% / minmax(0, 1fr); }
+  .desk { border-left: 0; border-top: 1px solid var(--border); }
+  .page { gap: 12px; padding: 14px; }
+  .page h2 { font-size: 1.45rem; }
 }

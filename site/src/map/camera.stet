@@ -1,7 +1,7 @@
 // What part of the galaxy is on the screen.
 import extra/gestures { Motion }
 import ../rules/square { Depth, Point, Square, light_years, side_at, squares_across }
-import ../rules/square { units_per_light_year }
+import ../rules/square { sector_depth, units_per_light_year, whole_galaxy }
 
 pub const widest_span = 160_000.0
 pub const galaxy_shot = Shot { x: 0.0, y: 0.0, span: 112_000.0 }
@@ -11,6 +11,11 @@ pub data Shot { x: F64, y: F64, span: F64 }
 
 pub fn Shot.of(point: Point, span: F64) -> Shot {
   Shot { x: light_years(point.x), y: light_years(point.y), span }
+}
+
+pub fn Shot.framing(square: Square) -> Shot {
+  if square.depth == 0 { return galaxy_shot }
+  Shot.of(square.center(), 1.35 * light_years(square.side()))
 }
 
 // A place on the screen.
@@ -64,6 +69,13 @@ pub fn Camera.squares(self, depth: Depth) -> List<Square> {
   }
 
   squares
+}
+
+// The largest square under the middle of the view that more or less fits on the screen.
+pub fn Camera.central_square(self) -> Square {
+  fitting = light_years(side_at(0)) / (1.2 * @shot.span)
+  depth = fitting.log2().ceil().to_int_clamped(0, sector_depth)
+  Square.around(@point_at(@middle()), depth) else whole_galaxy
 }
 
 // Pans and zooms so that what was under a gesture stays under it, as far as the limits allow.

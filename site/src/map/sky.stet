@@ -4,6 +4,7 @@ import extra/gestures
 import ../paint/glow { empty_space }
 import ../paint/pen { Pen }
 import ../state/telescope
+import ./draw_census { draw_census }
 import ./draw_stars { draw_starfield }
 import ./tiles
 
@@ -16,14 +17,20 @@ pub view Sky() {
   <canvas
     id="sky"
     role="img"
+    tabindex="0"
     aria-label="A map of the galaxy"
     on.mount={await keep_drawn(element)}
     on.pointerdown={@pointers.press(event)}
     on.pointermove={if @pointers.move(event) is some(motion) { telescope.steer(motion) }}
-    on.pointerup={@pointers.lift(event)}
+    on.pointerup={if @pointers.lift(event) { tap(event) }}
     on.pointercancel={@pointers.cancel(event)}
+    on.keydown={press(event)}
     on.wheel.prevent={telescope.steer(gestures.wheel(event, always_zooms: true))}
   ></canvas>
+}
+
+fn tap(event: PointerEvent) {
+  telescope.nudge(gestures.Motion { x: event.x, y: event.y, scale: 5.0 })
 }
 
 fn keep_drawn(canvas: HTMLCanvasElement) {
@@ -37,6 +44,12 @@ fn keep_drawn(canvas: HTMLCanvasElement) {
     _ = await Window.next_frame()
     await until @scene != drawn
   }
+}
+
+fn press(event: KeyEvent) {
+  motion = gestures.key(event, telescope.camera.width, telescope.camera.height) else return
+  event.prevent_default()
+  if motion.scale == 1.0 { telescope.nudge(motion) } else { telescope.zoom(motion.scale) }
 }
 
 fn measure(canvas: HTMLCanvasElement) {
@@ -59,4 +72,5 @@ fn draw(pen: Pen) {
   pen.fill_rect(0, 0, camera.width, camera.height)
   tiles.draw_glow(pen, camera)
   draw_starfield(pen, camera, telescope.starfield)
+  draw_census(pen, camera, telescope.galaxy, telescope.region)
 }

@@ -16,7 +16,7 @@ var begun = Set<Square>()
 // This goes up whenever the glow would be drawn differently.
 pub var painted = 0
 
-live wanted = [whole_galaxy] + in_view(telescope.camera)
+live wanted = [whole_galaxy] + in_view(telescope.settled)
 live missing = @wanted.first_where(square => not @begun.has(square))
 
 task start_over {

@@ -1,0 +1,26 @@
+import test_tabs { BrowserTab, css, open_blank_tab, wait }
+
+pub fn sky() -> Text { css("#sky") }
+
+// The map is 600 by 500 pixels, and the view moves at once where it would have glided.
+pub fn open_still(address: Str = "/") -> BrowserTab {
+  tab = open_blank_tab()
+  tab.resize(984, 500)
+  tab.set_reduced_motion(true)
+  tab.visit(address)
+  tab
+}
+
+pub fn click_sky(tab: BrowserTab, x: F64, y: F64) {
+  tab.point_at(sky(), x, y)
+  tab.pointer_down()
+  tab.pointer_up()
+  wait(100ms)
+}
+
+pub fn heading(tab: BrowserTab) -> Text { tab.texts(css(".page h2")).join("") }
+
+// The number that's made of all the digits in some text.
+pub fn number_in(text: Str) -> Int {
+  text.bytes.filter(byte => byte.is_digit()).parse_digits(10) else panic("there's no number")
+}

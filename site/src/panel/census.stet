@@ -1,0 +1,40 @@
+// The star count of the region in the middle of the map, and of its quarters.
+import ../map/camera { Shot }
+import ../rules/address { sector_name }
+import ../rules/galaxy { Region }
+import ../rules/square { light_years }
+import ../state/telescope
+import ./wording { counted }
+
+const corner_names = ["Northwest", "Northeast", "Southwest", "Southeast"]
+
+pub view Census(region: Region) {
+  live square = region.square
+  live across = light_years(@square.side()).to_int_clamped().with_commas()
+
+  <hgroup>
+    <p class="eyebrow">
+      if @square.depth == 0 {
+        "The whole galaxy"
+      } else if @square.is_sector() {
+        "Sector {sector_name(@square)} · {@across} light years across"
+      } else {
+        "A region {@across} light years across"
+      }
+    </p>
+    <h2>{counted(region.star_count, "star")}</h2>
+  </hgroup>
+  if not @square.is_sector() {
+    <div class="quarters">
+      for corner, quarter in telescope.galaxy.quarters(region) key corner {
+        <button class="plain tile" on.click={telescope.glide_to(Shot.framing(quarter.square))}>
+          <small>{corner_names[corner]}</small>
+          <span class="count">{quarter.star_count.with_commas()}</span>
+        </button>
+      }
+    </div>
+    <p class="muted">
+      "The quarters add up exactly, all the way down. Scroll, pinch or click to look closer."
+    </p>
+  }
+}

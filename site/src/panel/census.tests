@@ -1,0 +1,21 @@
+import test_tabs { css }
+import ../helpers { heading, number_in, open_still }
+
+with test_tabs
+
+test "the quarters that are shown add up to their region, from the galaxy down to a sector" {
+  set_time_limit(2m)
+  tab = open_still()
+  var count = 1_000_000_000
+  for corner in [3, 0, 1, 2, 3, 0, 1, 2, 3, 0, 1, 2] {
+    expect number_in(heading(tab)) == count
+    quarters = tab.texts(css(".quarters .count")).map(text => number_in(text))
+    expect quarters.size == 4 and quarters.sum() == count
+    count = quarters[corner]
+    tab.click(css(".quarters small", text: corner_names[corner]))
+  }
+
+  // In octal, those corners lead to column 5252 and row 4631.
+  expect tab.has_text(css(".page"), "Sector Tali Soje · 32 light years across")
+  expect number_in(heading(tab)) == count
+}
