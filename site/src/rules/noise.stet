@@ -27,8 +27,27 @@ pub fn layered(key: u32, x: F64, y: F64, layers: u8, roughness: F64) -> F64 {
   total / weights
 }
 
-// Any large odd number will do to keep the lattice's rows apart.
+// A layered field that fills space, so that it covers a globe with no seam.
+pub fn solid(key: u32, x: F64, y: F64, z: F64, layers: u8) -> F64 {
+  var total = 0.0, weights = 0.0, weight = 1.0, u = x, v = y, w = z
+  for layer in 0..layers {
+    floor = key +% u32(layer) +% (lattice(w.floor()) *% floor_step)
+    total += weight * blend(flat(floor, u, v), flat(floor +% floor_step, u, v), ease(w - w.floor()))
+    weights += weight
+    weight *= 0.56
+    next_u = 1.6 * v + 1.2 * w
+    next_v = -1.6 * u + 0.72 * v - 0.96 * w
+    w = -1.2 * u - 0.96 * v + 1.28 * w
+    u = next_u
+    v = next_v
+  }
+
+  total / weights
+}
+
+// Any large odd numbers will do to keep the lattice's rows and floors apart.
 const row_step: u32 = 0x27d4eb2f
+const floor_step: u32 = 0x165667b1
 
 fn lattice(whole: F64) -> u32 {
   u32.wrap(whole.to_int_clamped(-2_000_000_000, 2_000_000_000))
@@ -43,4 +62,5 @@ test "the field stays in range and has no steps" (key: u32, column: i16, row: i1
   here = layered(key, x, y, 3, 0.5)
   expect 0.0 <= here <= 1.0
   expect here.is_near(layered(key, x - 0.001, y - 0.001, 3, 0.5), 0.01)
+  expect solid(key, x, y, x, 3).is_near(solid(key, x, y, x - 0.001, 3), 0.01)
 }
