@@ -2,7 +2,7 @@
 
 @palette { color: #e9b866 }
 
-:root, .dark {
+.dark {
   --font-heading: "Iowan Old Style", "Palatino Linotype", Palatino, Georgia, "Liberation Serif", serif;
   --radius: 10px;
   --space: #04050c;
@@ -73,6 +73,17 @@ body { margin: 0; background: var(--space); }
 }
 
 :is(a, button).tile:hover { border-color: var(--gold); }
+.tile .portrait { flex: none; width: 60px; height: 60px; margin: -8px -4px -8px -6px; }
+.tiles { display: grid; gap: 6px; padding: 0; list-style: none; }
+.lines { display: grid; flex: 1; min-width: 0; overflow-wrap: anywhere; }
+.lines strong { font-weight: 500; }
+
+.title { display: flex; align-items: start; justify-content: space-between; gap: 8px; }
+
+.facts { display: grid; grid-template-columns: repeat(3, 1fr); gap: 10px 8px; }
+.facts > div { display: block; }
+.facts dt { color: var(--muted-foreground); font-size: 0.75rem; }
+.facts dd { margin: 0; }
 
 @media (max-width: 720px) and (orientation: portrait) {
   .observatory { grid-template: minmax(0, 1fr) 45% / minmax(0, 1fr); }

@@ -2,7 +2,7 @@ import site
 import extra/zoomable/buttons { Buttons }
 import ./map/camera { widest_span }
 import ./map/sky { Sky }
-import ./panel/census { Census }
+import ./panel/eyepiece { Eyepiece }
 import ./state/telescope
 
 const config = site.Config { base: "./" }
@@ -17,6 +17,6 @@ view Page() {
         on.zoom={telescope.zoom(value)}
       />
     </div>
-    <aside class="desk"><div class="page"><Census region={telescope.region}/></div></aside>
+    <aside class="desk"><div class="page"><Eyepiece/></div></aside>
   </main>
 }

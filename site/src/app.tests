@@ -5,7 +5,6 @@ with test_tabs
 
 test "the first screen is a galaxy, whose bright core follows a drag" {
   tab = open_still()
-  wait(100ms)
   expect tab.color_at(sky(), 300.0, 250.0).r > 240 and tab.color_at(sky(), 560.0, 250.0).r < 30
   tab.point_at(sky(), 200.0, 250.0)
   tab.pointer_down()

@@ -8,6 +8,7 @@ pub fn open_still(address: Str = "/") -> BrowserTab {
   tab.resize(984, 500)
   tab.set_reduced_motion(true)
   tab.visit(address)
+  wait(100ms)  // This lets the workers paint.
   tab
 }
 

@@ -3,6 +3,7 @@ import browser
 import extra/gestures
 import ../paint/glow { empty_space }
 import ../paint/pen { Pen }
+import ../state/target
 import ../state/telescope
 import ./draw_census { draw_census }
 import ./draw_stars { draw_starfield }
@@ -72,5 +73,5 @@ fn draw(pen: Pen) {
   pen.fill_rect(0, 0, camera.width, camera.height)
   tiles.draw_glow(pen, camera)
   draw_starfield(pen, camera, telescope.starfield)
-  draw_census(pen, camera, telescope.galaxy, telescope.region)
+  draw_census(pen, camera, target.galaxy, telescope.region)
 }

@@ -4,6 +4,7 @@ import ../paint/glow { paint_tile, tile_pixels }
 import ../paint/pen { Pen, canvas_of, in_background }
 import ../rules/curves { blend, ramp }
 import ../rules/square { Depth, Point, Square, light_years, sector_depth, side_at, whole_galaxy }
+import ../state/target
 import ../state/telescope
 import ./camera { Camera }
 
@@ -20,7 +21,7 @@ live wanted = [whole_galaxy] + in_view(telescope.settled)
 live missing = @wanted.first_where(square => not @begun.has(square))
 
 task start_over {
-  restart on telescope.seed
+  restart on target.seed
 
   paint.stop()
   @tiles.clear()
@@ -31,7 +32,7 @@ task start_over {
 action paint() {
   overlap if running
 
-  spiral = telescope.galaxy.spiral
+  spiral = target.galaxy.spiral
   loop {
     await until @missing is not none
     square = @missing else continue

@@ -1,8 +1,10 @@
 // The star count of the region in the middle of the map, and of its quarters.
 import ../map/camera { Shot }
-import ../rules/address { sector_name }
+import ../rules/address { Place, sector_name }
 import ../rules/galaxy { Region }
 import ../rules/square { light_years }
+import ../rules/star { numbered }
+import ../state/target
 import ../state/telescope
 import ./wording { counted }
 
@@ -26,7 +28,7 @@ pub view Census(region: Region) {
   </hgroup>
   if not @square.is_sector() {
     <div class="quarters">
-      for corner, quarter in telescope.galaxy.quarters(region) key corner {
+      for corner, quarter in target.galaxy.quarters(region) key corner {
         <button class="plain tile" on.click={telescope.glide_to(Shot.framing(quarter.square))}>
           <small>{corner_names[corner]}</small>
           <span class="count">{quarter.star_count.with_commas()}</span>
@@ -36,5 +38,16 @@ pub view Census(region: Region) {
     <p class="muted">
       "The quarters add up exactly, all the way down. Scroll, pinch or click to look closer."
     </p>
+  } else if region.star_count > 0 {
+    <p class="muted">"Click any star on the map, or one of the sector's brightest."</p>
+    <div class="tiles">
+      for number in 1..=min(region.star_count, 6) {
+        star = numbered(region, number)
+        <button class="plain tile" on.click={target.choose(Place { star: star.address })}>
+          {star.name()}
+          <small>{star.nature().kind.label}</small>
+        </button>
+      }
+    </div>
   }
 }

@@ -1,21 +1,16 @@
 // Which galaxy is being looked at, and from where.
-import router
 import extra/gestures { Motion }
 import ../map/camera { Camera, Shot, galaxy_shot }
 import ../map/glide { Glide }
 import ../map/starfield { Starfield }
 import ../rules/curves { ease }
-import ../rules/galaxy { Galaxy }
 import ./animation { animate }
+import ./target
 
-const first_seed = "quiet"
 const narrowest_span = 8.0
 
-pub live seed = router.query("galaxy") else first_seed
-pub live galaxy = Galaxy(@seed)
-
 pub var camera = Camera { shot: galaxy_shot, width: 800.0, height: 600.0 }
-pub live starfield = Starfield(@galaxy, @camera)
+pub live starfield = Starfield(target.galaxy, @camera)
 
 var destination: Shot? = none
 
@@ -23,7 +18,7 @@ var destination: Shot? = none
 pub live settled = Camera { ..@camera, shot: @destination else @camera.shot }
 
 // The region that the census is about.
-pub live region = @galaxy.region(@settled.central_square())
+pub live region = target.galaxy.region(@settled.central_square())
 
 pub fn resize(width: F64, height: F64) {
   @camera.width = max(width, 1.0)

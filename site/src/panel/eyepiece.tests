@@ -1,0 +1,42 @@
+import test_tabs { css, role }
+import ../helpers { heading, open_still }
+
+with test_tabs
+
+test "a star's card has its figures and its planets" {
+  tab = open_still(address: "/?at=nede-lexe-73")
+  expect heading(tab) == "Nede Lexe 73" and tab.is_visible("Yellow sun · 7 planets")
+  expect tab.texts(css(".facts dd")) == ["0.65 × Sun", "0.90 × Sun", "5,520 K"]
+  expect tab.texts(css(".lines small")) == [
+    "Greenhouse world · 975 °C", "Airless rock · 401 °C", "Greenhouse world · 582 °C",
+    "Airless rock · 59 °C", "World of land and sea · 23 °C", "Tundra world · −65 °C",
+    "Ice giant · −135 °C",
+  ]
+
+  ice_giant = tab.color_at(css(".tile:last-child .portrait"), 26.0, 26.0)
+  expect ice_giant.a == 255 and ice_giant.b > ice_giant.r
+}
+
+test "a planet's card has its climate" {
+  tab = open_still(address: "/?at=nede-lexe-73")
+  tab.click(css("strong", text: "Nede Lexe 73 f"))
+  expect tab.address() == "/?galaxy=quiet&at=nede-lexe-73-f"
+  expect tab.texts(css(".shares dd")) == ["0%", "75%", "25%", "60%"]
+
+  // 0.647 suns at 0.805 AU is 0.998 of the Earth's light, and Kepler's law gives the year.
+  expect tab.texts(css(".facts dd")) == [
+    "1.00 × Earth", "0.81 AU", "1.1 × Earth", "23 °C", "1.8 × Earth", "279 days", "1", "No",
+    "Daily",
+  ]
+}
+
+test "an address with nothing at it says so" {
+  (asked, shown) = each(
+    ("nede-lexe-73-i", "Nede Lexe 73"),
+    ("nede-lexe-9999", "1,000,000,000 stars"),
+    ("atlantis", "1,000,000,000 stars"),
+  )
+  tab = open_still(address: "/?at={asked}")
+  expect tab.texts(role(:alert)) == ["There's nothing at that address in this galaxy."]
+  expect heading(tab) == shown
+}

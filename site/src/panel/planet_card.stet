@@ -1,0 +1,86 @@
+import icons { Icon }
+import ../rules/address { Place }
+import ../rules/planet { Planet }
+import ../rules/star { Star }
+import ../rules/wonder { wonders_of }
+import ../state/target
+import ./facts { Fact }
+import ./wording { celsius, length_of_time, rounded }
+
+pub view PlanetCard(star: Star, planet: Planet) {
+  <div class="title">
+    <hgroup>
+      <p class="eyebrow">{planet.kind().label}</p>
+      <h2>{planet.place.text()}</h2>
+    </hgroup>
+    <button
+      class="ghost icon"
+      aria-label="Back to the system"
+      on.click={target.choose(Place { star: star.address })}
+    >
+      <Icon name={icons.x}/>
+    </button>
+  </div>
+  for wonder in wonders_of(star.nature().kind, planet) {
+    <p class="wonder"><strong>"{wonder.title}. "</strong>{wonder.hearsay}</p>
+  }
+  <p>{explain(planet)}</p>
+  if planet.climate.surface is some(ground) {
+    <dl class="shares">
+      <Share label="Ice" percent={ground.ice} color="#cfe6f5"/>
+      <Share label="Sea" percent={ground.sea} color="#3f8fe0"/>
+      <Share label="Land" percent={ground.land} color="#c09a62"/>
+      <Share label="Cloud" percent={planet.climate.cloud} color="#9aa1bc"/>
+    </dl>
+  }
+  <Figures planet={planet}/>
+}
+
+view Share(label: Str, percent: Int, color: Literal) {
+  <dt>{label}</dt>
+  <dd>
+    <span class="track"><span style.width="{percent}%" style.background-color={color}></span></span>
+    "{percent}%"
+  </dd>
+}
+
+view Figures(planet: Planet) {
+  live starlight = F64(planet.climate.starlight) / 1_000.0
+  live air = match planet.climate.surface?.pressure {
+    none => "Bottomless"
+    some(0) => "None"
+    some(pressure) => "{rounded(F64(pressure) / 100.0)} × Earth"
+  }
+
+  <dl class="facts">
+    <Fact
+      label="Starlight"
+      text={if @starlight == 0.0 { "A glimmer" } else { "{rounded(@starlight)} × Earth" }}
+    />
+    <Fact label="Distance" text="{rounded(F64(planet.distance) / 1_000.0)} AU"/>
+    <Fact label="Size" text="{rounded(F64(planet.radius) / 100.0)} × Earth"/>
+    <Fact label="Temperature" text={celsius(planet.climate.kelvin)}/>
+    <Fact label="Air" text={@air}/>
+    <Fact label="Year" text={length_of_time(planet.year_days)}/>
+    <Fact label="Moons" text="{planet.moons}"/>
+    <Fact label="Rings" text={if planet.has_rings { "Yes" } else { "No" }}/>
+    <Fact label="Sunsets" text={if planet.is_locked { "Never" } else { "Daily" }}/>
+  </dl>
+}
+
+// Says how the planet came to be as it is.
+fn explain(planet: Planet) -> Str {
+  match planet.kind() {
+    :lava => "It lies so close to its star that the rock itself has melted."
+    :rock => "It's too small to hold any air in this light, so it has no seas and no weather."
+    :greenhouse => "The starlight boiled its seas, and their steam has trapped the heat ever since."
+    :desert => "It has kept some air, but hardly any open water."
+    :temperate => "It's large enough to keep its air, and gets just enough light to keep its seas."
+    :ocean => "A planet this large keeps so much water that almost nothing rises above it."
+    :tundra => "The light is thin out here, and the ice has crept a long way."
+    :frozen => "So little light reaches it that all of its water is ice."
+    :hot_giant => "It's large enough to hold its gas, even while its star roasts it."
+    :gas_giant => "It's so large that it kept its hydrogen. There are clouds all the way down."
+    :ice_giant => "A small giant in dim light, where the haze is cold enough to turn it blue."
+  }
+}

@@ -1,0 +1,40 @@
+import icons { Icon }
+import ../rules/planet { Planet }
+import ../rules/star { Star }
+import ../state/target
+import ./facts { Fact }
+import ./portrait { Portrait }
+import ./wording { celsius, counted, rounded }
+
+pub view StarCard(star: Star, planets: [Planet]) {
+  live nature = star.nature()
+
+  <div class="title">
+    <hgroup>
+      <p class="eyebrow">"{@nature.kind.label} · {counted(planets.size, "planet")}"</p>
+      <h2>{star.name()}</h2>
+    </hgroup>
+    <button class="ghost icon" aria-label="Back to the region" on.click={target.choose(none)}>
+      <Icon name={icons.x}/>
+    </button>
+  </div>
+  <dl class="facts">
+    <Fact label="Light" text="{rounded(@nature.luminosity)} × Sun"/>
+    <Fact label="Mass" text="{rounded(@nature.mass)} × Sun"/>
+    <Fact label="Surface" text="{rounded(@nature.kelvin)} K"/>
+  </dl>
+  if planets.is_empty() {
+    <p class="muted">"Nothing circles this star. It's a very quiet one."</p>
+  }
+  <div class="tiles">
+    for planet in planets key planet.key {
+      <button class="plain tile" on.click={target.choose(planet.place)}>
+        <Portrait planet={planet}/>
+        <span class="lines">
+          <strong>{planet.place.text()}</strong>
+          <small>"{planet.kind().label} · {celsius(planet.climate.kelvin)}"</small>
+        </span>
+      </button>
+    }
+  </div>
+}

@@ -1,0 +1,34 @@
+// The galaxy, star and planet that are chosen. They're kept in the page's address and nowhere else,
+// so a link always shows what its sender saw.
+import router
+import ../rules/address { Place }
+import ../rules/galaxy { Galaxy }
+import ../rules/planet { Planet, planets_of }
+import ../rules/star { Star, star_at }
+
+const first_seed = "quiet"
+
+pub live seed = router.query("galaxy") else first_seed
+pub live galaxy = Galaxy(@seed)
+
+live asked = router.query("at") else ""
+live place = Place.read(@asked)
+
+pub live star: Star? = if @place is some(place) { star_at(@galaxy, place.star) } else { none }
+pub live planets: List<Planet> = if @star is some(star) { planets_of(star) } else { [] }
+pub live planet: Planet? = @planets.first_where(planet => planet.place == @place)
+
+// Whether the address asks for a star or a planet that isn't there.
+pub live is_missing = if @place?.orbit is none {
+  @asked != "" and @star is none
+} else {
+  @planet is none
+}
+
+pub fn link_to(seed: Str, place: Place?) -> Href {
+  if place is some(known) { "?galaxy={seed}&at={known.slug()}" } else { "?galaxy={seed}" }
+}
+
+pub fn choose(place: Place?) {
+  if (place?.slug() else "") != @asked { router.replace(link_to(@seed, place)) }
+}
