@@ -61,6 +61,7 @@ body { margin: 0; background: var(--space); }
 .tile {
   display: flex;
   align-items: center;
+  justify-content: space-between;
   gap: 12px;
   width: 100%;
   padding: 10px 12px;

@@ -18,6 +18,14 @@ pub fn Shot.framing(square: Square) -> Shot {
   Shot.of(square.center(), 1.35 * light_years(square.side()))
 }
 
+// Zooms in by `factor`, and slides the goal across the screen so that it's centered on arrival.
+pub fn Shot.approach(self, goal: Shot, factor: F64) -> Shot {
+  span = @span / factor
+  if span <= goal.span { return goal }
+  left = (span / goal.span).ln() / (@span / goal.span).ln() / factor
+  Shot { x: goal.x + (@x - goal.x) * left, y: goal.y + (@y - goal.y) * left, span }
+}
+
 // A place on the screen.
 pub data Pixel { x: F64, y: F64 }
 

@@ -18,3 +18,10 @@ test "a drag carries the sky with it" {
   shot = camera.follow(Motion { x: 0.0, y: 0.0, dx: 30.0, dy: -10.0 }, 6.0)
   expect shot == Shot { x: 97.0, y: -49.0, span: 60.0 }
 }
+
+test "an approach brings its goal toward the middle, and stops on it" {
+  goal = Shot { x: 110.0, y: -50.0, span: 15.0 }
+  halfway = Camera { ..camera, shot: camera.shot.approach(goal, 2.0) }
+  expect halfway.project(goal.x, goal.y) == Pixel { x: 450.0, y: 300.0 }
+  expect halfway.shot.approach(goal, 3.0) == goal
+}

@@ -7,10 +7,11 @@ import ../state/target
 import ../state/telescope
 import ./draw_census { draw_census }
 import ./draw_stars { draw_starfield }
+import ./system
 import ./tiles
 
 // The canvas is drawn again whenever any of these changes.
-live scene = (telescope.camera, tiles.painted)
+live scene = (telescope.camera, tiles.revision, system.revision, target.star)
 
 pub view Sky() {
   var pointers = gestures.Pointers.new()
@@ -72,6 +73,7 @@ fn draw(pen: Pen) {
   pen.fill_style = empty_space.css()
   pen.fill_rect(0, 0, camera.width, camera.height)
   tiles.draw_glow(pen, camera)
-  draw_starfield(pen, camera, telescope.starfield)
-  draw_census(pen, camera, target.galaxy, telescope.region)
+  draw_starfield(pen, camera, telescope.starfield, 1.0 - system.nearness(camera))
+  if telescope.is_counting { draw_census(pen, camera, target.galaxy, telescope.region) }
+  if target.star is some(star) { system.draw_system(pen, camera, star) }
 }

@@ -15,7 +15,7 @@ var tiles = Map<Square, OffscreenCanvas>()
 var begun = Set<Square>()
 
 // This goes up whenever the glow would be drawn differently.
-pub var painted = 0
+pub var revision = 0
 
 live wanted = [whole_galaxy] + in_view(telescope.settled)
 live missing = @wanted.first_where(square => not @begun.has(square))
@@ -39,7 +39,7 @@ action paint() {
     @begun.add(square)
     tile = await in_background(() => paint_tile(spiral, square))
     @tiles[square] = canvas_of(tile)
-    @painted += 1
+    @revision += 1
     if @tiles.size > most_tiles { forget_unused() }
   }
 }
@@ -77,7 +77,7 @@ fn best_painted(square: Square) -> Square? {
 pub fn draw_glow(pen: Pen, camera: Camera) {
   // The glow fades on the way down, as more and more of it turns into single stars.
   height = camera.shot.span.log10()
-  pen.global_alpha = blend(0.07, 0.17, ramp(height, -0.5, 1.5)) + 0.83 * ramp(height, 2.6, 5.0)
+  pen.global_alpha = blend(0.07, 0.25, ramp(height, -0.5, 1.5)) + 0.75 * ramp(height, 2.6, 5.0)
   for square in in_view(camera) { draw_tile(pen, camera, square) }
   pen.global_alpha = 1.0
 }

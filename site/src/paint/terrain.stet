@@ -53,7 +53,7 @@ pub fn height_at(planet: Planet, spot: Spot) -> F64 { spot.noise(planet, 0, 1.7,
 
 // The cold gathers at the poles, or on the side that never sees the sun.
 fn chill_at(planet: Planet, spot: Spot, height: F64) -> F64 {
-  (if planet.is_locked { -spot.z } else { spot.y.abs() }) + 0.55 * height
+  (if planet.is_locked { -spot.z } else { spot.y.abs() }) + 1.1 * height
 }
 
 // The winds draw the clouds out from east to west, and curl them.

@@ -43,7 +43,7 @@ pub view Census(region: Region) {
     <div class="tiles">
       for number in 1..=min(region.star_count, 6) {
         star = numbered(region, number)
-        <button class="plain tile" on.click={target.choose(Place { star: star.address })}>
+        <button class="plain tile" on.click={telescope.visit(Place { star: star.address })}>
           {star.name()}
           <small>{star.nature().kind.label}</small>
         </button>

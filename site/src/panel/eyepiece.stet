@@ -9,7 +9,7 @@ pub view Eyepiece() {
   if target.is_missing {
     <p class="alert warning" role="alert">"There's nothing at that address in this galaxy."</p>
   }
-  if target.star is some(star) {
+  if target.star is some(star) and not telescope.is_counting {
     if target.planet is some(planet) {
       <PlanetCard key={planet.key} star={star} planet={planet}/>
     } else {

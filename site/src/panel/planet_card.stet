@@ -3,7 +3,7 @@ import ../rules/address { Place }
 import ../rules/planet { Planet }
 import ../rules/star { Star }
 import ../rules/wonder { wonders_of }
-import ../state/target
+import ../state/telescope
 import ./facts { Fact }
 import ./wording { celsius, length_of_time, rounded }
 
@@ -16,7 +16,7 @@ pub view PlanetCard(star: Star, planet: Planet) {
     <button
       class="ghost icon"
       aria-label="Back to the system"
-      on.click={target.choose(Place { star: star.address })}
+      on.click={telescope.visit(Place { star: star.address })}
     >
       <Icon name={icons.x}/>
     </button>

@@ -2,6 +2,7 @@ import icons { Icon }
 import ../rules/planet { Planet }
 import ../rules/star { Star }
 import ../state/target
+import ../state/telescope
 import ./facts { Fact }
 import ./portrait { Portrait }
 import ./wording { celsius, counted, rounded }
@@ -9,12 +10,17 @@ import ./wording { celsius, counted, rounded }
 pub view StarCard(star: Star, planets: [Planet]) {
   live nature = star.nature()
 
+  fn leave() {
+    telescope.look_around(star)
+    target.choose(none)
+  }
+
   <div class="title">
     <hgroup>
       <p class="eyebrow">"{@nature.kind.label} · {counted(planets.size, "planet")}"</p>
       <h2>{star.name()}</h2>
     </hgroup>
-    <button class="ghost icon" aria-label="Back to the region" on.click={target.choose(none)}>
+    <button class="ghost icon" aria-label="Back to the region" on.click={leave()}>
       <Icon name={icons.x}/>
     </button>
   </div>
@@ -28,7 +34,7 @@ pub view StarCard(star: Star, planets: [Planet]) {
   }
   <div class="tiles">
     for planet in planets key planet.key {
-      <button class="plain tile" on.click={target.choose(planet.place)}>
+      <button class="plain tile" on.click={telescope.visit(planet.place)}>
         <Portrait planet={planet}/>
         <span class="lines">
           <strong>{planet.place.text()}</strong>

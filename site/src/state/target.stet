@@ -32,3 +32,12 @@ pub fn link_to(seed: Str, place: Place?) -> Href {
 pub fn choose(place: Place?) {
   if (place?.slug() else "") != @asked { router.replace(link_to(@seed, place)) }
 }
+
+// The same, but as a step that the Back button undoes.
+pub fn step_to(place: Place) {
+  if place.slug() != @asked { router.step(link_to(@seed, place)) }
+}
+
+pub fn leave_planet() {
+  if @planet is some(planet) { choose(Place { star: planet.place.star }) }
+}

@@ -1,38 +1,82 @@
-// Which galaxy is being looked at, and from where.
+// Where the galaxy is being looked at from, and every way that the view can move.
+import router
 import extra/gestures { Motion }
-import ../map/camera { Camera, Shot, galaxy_shot }
+import ../map/camera { Camera, Pixel, Shot, galaxy_shot }
 import ../map/glide { Glide }
+import ../map/orrery { Body, bodies_of, system_span }
 import ../map/starfield { Starfield }
+import ../rules/address { Place }
 import ../rules/curves { ease }
+import ../rules/star { Star }
 import ./animation { animate }
 import ./target
 
-const narrowest_span = 8.0
+const neighborhood_span = 42.0
 
-pub var camera = Camera { shot: galaxy_shot, width: 800.0, height: 600.0 }
-pub live starfield = Starfield(target.galaxy, @camera)
+// There's only empty space to zoom into from here, so the view homes in on a star.
+const homing_span = 12.0
 
+pub table Level | label: Str {
+  galaxy        | "Galaxy"
+  neighborhood  | "Neighborhood"
+  system        | "System"
+  planet        | "Planet"
+}
+
+pub var camera = Camera { shot: galaxy_shot, width: 1.0, height: 1.0 }
 var destination: Shot? = none
 
 // The camera as it will be when it has stopped gliding.
 pub live settled = Camera { ..@camera, shot: @destination else @camera.shot }
 
+pub live starfield = Starfield(target.galaxy, @camera)
+pub live bodies: List<Body> = if target.star is some(star) { bodies_of(star) } else { [] }
+live chosen_body: Body? = @bodies.first_where(body => body.planet == target.planet)
+
 // The region that the census is about.
 pub live region = target.galaxy.region(@settled.central_square())
+
+pub live level: Level = if @settled.shot.span > 600.0 {
+  :galaxy
+} else if @settled.shot.span > 3.0 {
+  :neighborhood
+} else if target.planet is none {
+  :system
+} else {
+  :planet
+}
+
+// From far away, or with no star chosen, the telescope counts stars.
+pub live is_counting = @level == :galaxy or target.star is none
+
+// A link, a reload and the Back button all lead the view to what their address names.
+task follow_address {
+  restart on router.url
+
+  if router.arrival != :replaced { glide_to(shot_of_target()) }
+}
 
 pub fn resize(width: F64, height: F64) {
   @camera.width = max(width, 1.0)
   @camera.height = max(height, 1.0)
 }
 
+// Chooses a star or a planet, and goes close to it.
+pub fn visit(place: Place) {
+  target.step_to(place)
+  glide_to(shot_of_target())
+}
+
+pub fn look_around(star: Star) { glide_to(Shot.of(star.position(), neighborhood_span)) }
+
 pub fn steer(motion: Motion) {
   glide_to.stop()
   @destination = none
-  @camera.shot = @camera.follow(motion, narrowest_span)
+  @camera.shot = aim(motion)
 }
 
 // The same, but smoothly, as suits a click or a key.
-pub fn nudge(motion: Motion) { glide_to(@settled.follow(motion, narrowest_span)) }
+pub fn nudge(motion: Motion) { glide_to(aim(motion)) }
 
 // A factor of 0 shows the whole galaxy.
 pub fn zoom(factor: F64) {
@@ -47,4 +91,57 @@ pub action glide_to(shot: Shot) {
   path = Glide(@camera.shot, shot)
   await animate(path.seconds(), share => @camera.shot = path.at(ease(share)))
   @destination = none
+}
+
+// `reach` is in pixels.
+pub fn star_near(pixel: Pixel, reach: F64) -> Star? {
+  @starfield.star_near(target.galaxy, @camera, pixel, reach)
+}
+
+pub fn body_near(pixel: Pixel, reach: F64) -> Body? {
+  body = try @bodies.min_by(body => body.gap_to(@camera, pixel))
+  if body.gap_to(@camera, pixel) <= reach { body } else { none }
+}
+
+fn shot_of_target() -> Shot { @chosen_body?.close_up() else system_shot() else galaxy_shot }
+
+fn system_shot() -> Shot? { Shot.of((try target.star).position(), system_span) }
+
+// Where a motion leads. Zooming far enough in chooses a star, and then one of its planets.
+fn aim(motion: Motion) -> Shot {
+  span = @settled.shot.span / motion.scale
+  if motion.scale > 1.0 and span < homing_span {
+    pointer = Pixel { x: motion.x, y: motion.y }
+    goal = if @settled.shot.span > system_span {
+      home_on_star(pointer)
+    } else {
+      home_on_planet(pointer)
+    }
+
+    if goal is some(shot) { return @settled.shot.approach(shot, motion.scale) }
+  }
+
+  if motion.scale < 1.0 and span > 0.7 * system_span { target.leave_planet() }
+  @settled.follow(motion, homing_span)
+}
+
+// The choice is made once on the way in, since what's chosen then slides away from the pointer.
+fn home_on_star(pointer: Pixel) -> Shot? {
+  if @settled.shot.span >= homing_span or not is_in_view(system_shot()) {
+    target.choose(Place { star: (try star_near(pointer, F64.infinity())).address })
+  }
+
+  system_shot()
+}
+
+fn home_on_planet(pointer: Pixel) -> Shot? {
+  if not is_in_view(@chosen_body?.close_up()) {
+    target.choose((try body_near(pointer, F64.infinity())).planet.place)
+  }
+
+  @chosen_body?.close_up()
+}
+
+fn is_in_view(shot: Shot?) -> Bool {
+  shot is some(middle) and @settled.sees(@settled.project(middle.x, middle.y), 0.0)
 }
