@@ -5,3 +5,6 @@ canvas {
   touch-action: none;
   cursor: grab;
 }
+
+canvas:focus-visible { outline-offset: -2px; }
+.pointing { cursor: pointer; }

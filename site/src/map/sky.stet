@@ -8,31 +8,44 @@ import ../state/telescope
 import ./draw_census { draw_census }
 import ./draw_stars { draw_starfield }
 import ./system
+import ./camera { Pixel }
+import ./marks { draw_marks }
+import ./pointer
 import ./tiles
 
 // The canvas is drawn again whenever any of these changes.
-live scene = (telescope.camera, tiles.revision, system.revision, target.star)
+live scene = (
+  telescope.camera,
+  tiles.revision,
+  system.revision,
+  target.star,
+  pointer.hovered_star,
+  telescope.region,
+)
 
 pub view Sky() {
   var pointers = gestures.Pointers.new()
 
+  fn move(event: PointerEvent) {
+    if @pointers.move(event) is some(motion) { telescope.steer(motion) }
+    pointer.rest(if @pointers.count() == 0 { Pixel { x: event.x, y: event.y } } else { none })
+  }
+
   <canvas
     id="sky"
+    class.pointing={pointer.is_over_something}
     role="img"
     tabindex="0"
     aria-label="A map of the galaxy"
     on.mount={await keep_drawn(element)}
     on.pointerdown={@pointers.press(event)}
-    on.pointermove={if @pointers.move(event) is some(motion) { telescope.steer(motion) }}
-    on.pointerup={if @pointers.lift(event) { tap(event) }}
+    on.pointermove={move(event)}
+    on.pointerleave={pointer.rest(none)}
+    on.pointerup={if @pointers.lift(event) { pointer.tap(Pixel { x: event.x, y: event.y }) }}
     on.pointercancel={@pointers.cancel(event)}
-    on.keydown={press(event)}
+    on.keydown={pointer.press(event)}
     on.wheel.prevent={telescope.steer(gestures.wheel(event, always_zooms: true))}
   ></canvas>
-}
-
-fn tap(event: PointerEvent) {
-  telescope.nudge(gestures.Motion { x: event.x, y: event.y, scale: 5.0 })
 }
 
 fn keep_drawn(canvas: HTMLCanvasElement) {
@@ -46,12 +59,6 @@ fn keep_drawn(canvas: HTMLCanvasElement) {
     _ = await Window.next_frame()
     await until @scene != drawn
   }
-}
-
-fn press(event: KeyEvent) {
-  motion = gestures.key(event, telescope.camera.width, telescope.camera.height) else return
-  event.prevent_default()
-  if motion.scale == 1.0 { telescope.nudge(motion) } else { telescope.zoom(motion.scale) }
 }
 
 fn measure(canvas: HTMLCanvasElement) {
@@ -75,5 +82,6 @@ fn draw(pen: Pen) {
   tiles.draw_glow(pen, camera)
   draw_starfield(pen, camera, telescope.starfield, 1.0 - system.nearness(camera))
   if telescope.is_counting { draw_census(pen, camera, target.galaxy, telescope.region) }
+  draw_marks(pen, camera, 1.0 - system.nearness(camera))
   if target.star is some(star) { system.draw_system(pen, camera, star) }
 }
