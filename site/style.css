@@ -79,7 +79,8 @@ body { margin: 0; background: var(--space); }
 .lines { display: grid; flex: 1; min-width: 0; overflow-wrap: anywhere; }
 .lines strong { font-weight: 500; }
 
-.title { display: flex; align-items: start; justify-content: space-between; gap: 8px; }
+.title { display: flex; align-items: start; }
+.title hgroup { flex: 1; min-width: 0; }
 
 .facts { display: grid; grid-template-columns: repeat(3, 1fr); gap: 10px 8px; }
 .facts > div { display: block; }

@@ -1,6 +1,8 @@
 import site
-import extra/zoomable/buttons { Buttons }
-import ./map/camera { widest_span }
+import widgets/dialog
+import widgets/toasts
+import widgets/tooltips
+import ./map/hud { Hud }
 import ./map/sky { Sky }
 import ./panel/eyepiece { Eyepiece }
 import ./state/telescope
@@ -11,12 +13,11 @@ view Page() {
   <main class="observatory dark">
     <div class="window">
       <Sky/>
-      <Buttons
-        can_zoom_in={true}
-        can_zoom_out={telescope.settled.shot.span < widest_span}
-        on.zoom={telescope.zoom(value)}
-      />
+      <Hud/>
     </div>
     <aside class="desk"><div class="page"><Eyepiece/></div></aside>
+    <dialog.ConfirmDialog/>
+    <toasts.ToastList/>
+    <tooltips.Tooltips/>
   </main>
 }

@@ -33,3 +33,11 @@ pub fn heading(tab: BrowserTab) -> Text { tab.texts(css(".page h2")).join("") }
 pub fn number_in(text: Str) -> Int {
   text.bytes.filter(byte => byte.is_digit()).parse_digits(10) else panic("there's no number")
 }
+
+pub fn ship_status(tab: BrowserTab) -> List<Text> { tab.texts(css(".ship .lines > *")) }
+
+pub fn name_world(tab: BrowserTab, name: Str) {
+  tab.type("Name", name)
+  tab.click("Save to logbook")
+  wait(100ms)
+}

@@ -1,15 +1,29 @@
 // The marks that are drawn over the stars.
 import browser
+import math { pi }
 import ../paint/pen { Pen, draw_label, stroke_in, trace_circle }
+import ../rules/curves { blend, ease }
+import ../rules/route { Route, jump_light_years }
 import ../rules/star { Star }
+import ../state/ship { Flight }
 import ../state/target
-import ./camera { Camera }
+import ./camera { Camera, Pixel }
 import ./pointer
 
+const gold = "#e9b866"
+
 pub fn draw_marks(pen: Pen, camera: Camera, opacity: F64) {
+  if opacity == 0.0 { return }
   pen.global_alpha = opacity
+  if (ship.flight?.route else ship.course) is some(route) { draw_route(pen, camera, route) }
   if pointer.hovered_star is some(star) { draw_ring(pen, camera, star, "#9aa1bc") }
   if target.star is some(star) { draw_ring(pen, camera, star, "#ffffff") }
+  if ship.flight is some(flight) {
+    draw_flying(pen, camera, flight)
+  } else {
+    draw_moored(pen, camera)
+  }
+
   pen.global_alpha = 1.0
 }
 
@@ -18,4 +32,50 @@ fn draw_ring(pen: Pen, camera: Camera, star: Star, color: Str) {
   trace_circle(pen, center, 11.0)
   stroke_in(pen, color)
   draw_label(pen, star.name(), center.x, center.y + 27.0, color)
+}
+
+fn draw_route(pen: Pen, camera: Camera, route: Route) {
+  stops = route.stars.map(star => camera.pixel_of(star.position()))
+  pen.begin_path()
+  for stop in stops { pen.line_to(stop.x, stop.y) }
+  stroke_in(pen, "rgb(233 184 102 / 0.7)", width: 1.5)
+  for stop in stops {
+    trace_circle(pen, stop, min(5.0, camera.scale()))
+    stroke_in(pen, gold)
+  }
+}
+
+// The circle shows how far the ship can jump. From too far away to see that, it gets a label.
+fn draw_moored(pen: Pen, camera: Camera) {
+  center = camera.pixel_of(ship.star.position())
+  range = F64(jump_light_years) * camera.scale()
+  trace_circle(pen, center, max(range, 3.0))
+  pen.fill_style = "rgb(233 184 102 / 0.06)"
+  pen.fill()
+  stroke_in(pen, "rgb(233 184 102 / 0.45)")
+  draw_hull(pen, Pixel { x: center.x, y: center.y - 16.0 }, pi / 2.0)
+  if range < 12.0 {
+    draw_label(pen, "Your ship", center.x, center.y - 30.0, color: gold)
+  }
+}
+
+fn draw_flying(pen: Pen, camera: Camera, flight: Flight) {
+  from = camera.pixel_of(flight.route.stars[flight.leg].position())
+  to = camera.pixel_of(flight.route.stars[flight.leg + 1].position())
+  share = ease(flight.share)
+  center = Pixel { x: blend(from.x, to.x, share), y: blend(from.y, to.y, share) }
+  draw_hull(pen, center, (to.y - from.y).atan2(to.x - from.x))
+}
+
+fn draw_hull(pen: Pen, center: Pixel, heading: F64) {
+  pen.save()
+  pen.translate(center.x, center.y)
+  pen.rotate(heading)
+  pen.begin_path()
+  for (x, y) in [(9, 0), (-7, 6), (-4, 0), (-7, -6)] { pen.line_to(x, y) }
+  pen.close_path()
+  stroke_in(pen, "#04050c", width: 3.0)
+  pen.fill_style = gold
+  pen.fill()
+  pen.restore()
 }

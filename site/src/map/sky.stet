@@ -3,6 +3,8 @@ import browser
 import extra/gestures
 import ../paint/glow { empty_space }
 import ../paint/pen { Pen }
+import ../state/logbook
+import ../state/ship
 import ../state/target
 import ../state/telescope
 import ./draw_census { draw_census }
@@ -15,12 +17,10 @@ import ./tiles
 
 // The canvas is drawn again whenever any of these changes.
 live scene = (
-  telescope.camera,
-  tiles.revision,
-  system.revision,
-  target.star,
-  pointer.hovered_star,
-  telescope.region,
+  (telescope.camera, telescope.region, telescope.is_counting),
+  (target.star, target.planet, pointer.hovered_star),
+  (ship.star, ship.flight, logbook.discoveries),
+  (tiles.revision, system.revision),
 )
 
 pub view Sky() {

@@ -10,6 +10,7 @@ import ../rules/curves { ramp }
 import ../rules/dice { Dice }
 import ../rules/star { Star, StarKind }
 import ../state/animation { prefers_stillness }
+import ../state/logbook
 import ../state/target
 import ../state/telescope
 import ./camera { Camera, Pixel }
@@ -114,5 +115,6 @@ fn draw_body(pen: Pen, camera: Camera, body: Body) {
   }
 
   pen.global_alpha *= ramp(camera.shot.span, 0.15, 0.4) * ramp(camera.shot.span, 1.6, 0.9)
-  draw_label(pen, planet_letter(body.planet.orbit), center.x, center.y + radius + 17.0)
+  name = logbook.name_of(body.planet.place) else planet_letter(body.planet.orbit)
+  draw_label(pen, name, center.x, center.y + radius + 17.0)
 }

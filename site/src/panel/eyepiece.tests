@@ -7,7 +7,7 @@ test "a star's card has its figures and its planets" {
   tab = open_still(address: "/?at=nede-lexe-73")
   expect heading(tab) == "Nede Lexe 73" and tab.is_visible("Yellow sun · 7 planets")
   expect tab.texts(css(".facts dd")) == ["0.65 × Sun", "0.90 × Sun", "5,520 K"]
-  expect tab.texts(css(".lines small")) == [
+  expect tab.texts(css(".tile small")) == [
     "Greenhouse world · 975 °C", "Airless rock · 401 °C", "Greenhouse world · 582 °C",
     "Airless rock · 59 °C", "World of land and sea · 23 °C", "Tundra world · −65 °C",
     "Ice giant · −135 °C",

@@ -3,19 +3,33 @@ import ../rules/address { Place }
 import ../rules/planet { Planet }
 import ../rules/star { Star }
 import ../rules/wonder { wonders_of }
+import ../state/logbook
+import ../state/ship
+import ../state/target
 import ../state/telescope
 import ./facts { Fact }
+import ./helm { Helm }
+import ./naming { Naming }
+import ./sharing { ShareButton }
 import ./wording { celsius, length_of_time, rounded }
 
 pub view PlanetCard(star: Star, planet: Planet) {
   <div class="title">
     <hgroup>
       <p class="eyebrow">{planet.kind().label}</p>
-      <h2>{planet.place.text()}</h2>
+      if logbook.entry_for(planet.place) is some(entry) {
+        <h2>{entry.name}</h2>
+        <p class="muted">{planet.place.text()}</p>
+      } else {
+        <h2>{planet.place.text()}</h2>
+      }
+      if target.senders_name is some(name) { <p class="muted">"The sender calls it “{name}”."</p> }
     </hgroup>
+    <ShareButton place={planet.place}/>
     <button
       class="ghost icon"
       aria-label="Back to the system"
+      data-tip="Back to the system"
       on.click={telescope.visit(Place { star: star.address })}
     >
       <Icon name={icons.x}/>
@@ -24,6 +38,8 @@ pub view PlanetCard(star: Star, planet: Planet) {
   for wonder in wonders_of(star.nature().kind, planet) {
     <p class="wonder"><strong>"{wonder.title}. "</strong>{wonder.hearsay}</p>
   }
+  <Helm star={star} goal={planet.place}/>
+  <Naming planet={planet} is_ship_here={ship.is_at(star)}/>
   <p>{explain(planet)}</p>
   if planet.climate.surface is some(ground) {
     <dl class="shares">

@@ -1,14 +1,19 @@
 import icons { Icon }
+import ../rules/address { Place }
 import ../rules/planet { Planet }
 import ../rules/star { Star }
+import ../state/logbook
 import ../state/target
 import ../state/telescope
 import ./facts { Fact }
+import ./helm { Helm }
 import ./portrait { Portrait }
+import ./sharing { ShareButton }
 import ./wording { celsius, counted, rounded }
 
 pub view StarCard(star: Star, planets: [Planet]) {
   live nature = star.nature()
+  live place = Place { star: star.address }
 
   fn leave() {
     telescope.look_around(star)
@@ -20,10 +25,17 @@ pub view StarCard(star: Star, planets: [Planet]) {
       <p class="eyebrow">"{@nature.kind.label} · {counted(planets.size, "planet")}"</p>
       <h2>{star.name()}</h2>
     </hgroup>
-    <button class="ghost icon" aria-label="Back to the region" on.click={leave()}>
+    <ShareButton place={@place}/>
+    <button
+      class="ghost icon"
+      aria-label="Back to the region"
+      data-tip="Back to the region"
+      on.click={leave()}
+    >
       <Icon name={icons.x}/>
     </button>
   </div>
+  <Helm star={star} goal={@place}/>
   <dl class="facts">
     <Fact label="Light" text="{rounded(@nature.luminosity)} × Sun"/>
     <Fact label="Mass" text="{rounded(@nature.mass)} × Sun"/>
@@ -37,7 +49,7 @@ pub view StarCard(star: Star, planets: [Planet]) {
       <button class="plain tile" on.click={telescope.visit(planet.place)}>
         <Portrait planet={planet}/>
         <span class="lines">
-          <strong>{planet.place.text()}</strong>
+          <strong>{logbook.name_of(planet.place) else planet.place.text()}</strong>
           <small>"{planet.kind().label} · {celsius(planet.climate.kelvin)}"</small>
         </span>
       </button>

@@ -5,7 +5,7 @@ import ./galaxy { Galaxy, Region }
 import ./planet { planets_of }
 import ./route { can_jump }
 import ./square { Square, sector_depth }
-import ./star { Star, stars_in }
+import ./star { Star, star_at, stars_in }
 
 // A first voyage begins this many sectors from the center, which is 24,000 light years.
 const home_ring = 750
@@ -32,6 +32,32 @@ pub fn Voyage.jump(edit self, from: Star, to: Star) -> Bool {
   @jumps += 1
   @light_years += from.position().light_years_to(to.position())
   true
+}
+
+// There's a voyage for each galaxy, by its seed.
+pub type Fleet { voyages: Map<Text, Voyage> = Map() }
+pub Fleet is Json
+
+pub fn Fleet.new() -> Fleet { Fleet {} }
+
+// A saved voyage is ignored if its ship is at no star, which takes an edit by hand.
+pub fn Fleet.voyage_in(self, galaxy: Galaxy) -> Voyage {
+  if @voyages.get(galaxy.seed) is some(saved) and star_at(galaxy, saved.ship) is not none {
+    return saved
+  }
+
+  Voyage(home_star(galaxy).address)
+}
+
+pub fn Fleet.jump(edit self, galaxy: Galaxy, from: Star, to: Star) -> Bool {
+  var voyage = @voyage_in(galaxy)
+  if not voyage.jump(from, to) { return false }
+  @voyages[galaxy.seed] = voyage
+  true
+}
+
+pub fn Fleet.begin_voyage(edit self, seed: Str, start: Star) {
+  @voyages[seed] = Voyage(start.address)
 }
 
 // A sun in the thick of an arm, with as many planets as can be had, and a sea on one of them.

@@ -2,6 +2,7 @@
 // so a link always shows what its sender saw.
 import router
 import ../rules/address { Place }
+import ../rules/entry { read_name }
 import ../rules/galaxy { Galaxy }
 import ../rules/planet { Planet, planets_of }
 import ../rules/star { Star, star_at }
@@ -17,6 +18,9 @@ live place = Place.read(@asked)
 pub live star: Star? = if @place is some(place) { star_at(@galaxy, place.star) } else { none }
 pub live planets: List<Planet> = if @star is some(star) { planets_of(star) } else { [] }
 pub live planet: Planet? = @planets.first_where(planet => planet.place == @place)
+
+// A shared link may carry the name that its sender gave the planet.
+pub live senders_name = read_name(router.query("name") else "")
 
 // Whether the address asks for a star or a planet that isn't there.
 pub live is_missing = if @place?.orbit is none {

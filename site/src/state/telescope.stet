@@ -7,6 +7,8 @@ import ../map/orrery { Body, bodies_of, system_span }
 import ../map/starfield { Starfield }
 import ../rules/address { Place }
 import ../rules/curves { ease }
+import ../rules/route { Route }
+import ../rules/square { Point }
 import ../rules/star { Star }
 import ./animation { animate }
 import ./target
@@ -68,6 +70,13 @@ pub fn visit(place: Place) {
 }
 
 pub fn look_around(star: Star) { glide_to(Shot.of(star.position(), neighborhood_span)) }
+
+pub fn look_along(route: Route) {
+  (start, end) = (route.start().position(), route.end().position())
+  middle = Point { x: (start.x + end.x) / 2, y: (start.y + end.y) / 2 }
+  farthest = route.stars.map(star => star.position().light_years_to(middle)).max() else 0.0
+  glide_to(Shot.of(middle, 16.0 + 2.3 * farthest))
+}
 
 pub fn steer(motion: Motion) {
   glide_to.stop()

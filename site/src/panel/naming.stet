@@ -1,0 +1,57 @@
+// A planet's place in the logbook: a form to name it, or what has been written about it.
+import unicode
+import ../rules/entry { Entry, longest_name, read_name }
+import ../rules/planet { Planet }
+import ../state/logbook
+
+// Only a world that the ship is at can be named, but its entry can be changed from anywhere.
+pub view Naming(planet: Planet, is_ship_here: Bool) {
+  var is_editing = false
+
+  if logbook.entry_for(planet.place) is some(entry) {
+    if @is_editing {
+      <EntryForm planet={planet} entry={entry} on.done={@is_editing = false}/>
+    } else {
+      if entry.note != "" { <p class="note">{entry.note}</p> }
+      <div class="row">
+        <span class="status primary">"In your logbook"</span>
+        <button class="small ghost end" on.click={@is_editing = true}>"Edit"</button>
+        <button class="small ghost" on.click={logbook.strike_out(entry)}>"Remove"</button>
+      </div>
+    }
+  } else if logbook.is_loading {
+    <p class="muted">"Opening your logbook…"</p>
+  } else if is_ship_here {
+    <EntryForm planet={planet} entry={none} on.done={@is_editing = false}/>
+  } else {
+    <p class="muted">"Bring your ship here, and you can name this world."</p>
+  }
+}
+
+view EntryForm(planet: Planet, entry: Entry?, on.done) {
+  var name: Text = entry?.name else ""
+  var note: Text = entry?.note else ""
+
+  fn save() {
+    logbook.write(planet, read_name(@name) else return, unicode.trim(@note))
+    on.done()
+  }
+
+  <form on.submit={save()}>
+    <input
+      aria-label="Name"
+      placeholder="Name this world"
+      autocomplete="off"
+      autofocus={entry is not none}
+      maxlength={longest_name}
+      value={edit @name}
+    />
+    <input aria-label="Note" placeholder="Add a note, if you like" value={edit @note}/>
+    <div class="row">
+      <button class="primary" disabled={read_name(@name) is none}>"Save to logbook"</button>
+      if entry is not none {
+        <button type="button" on.click={on.done()}>"Cancel"</button>
+      }
+    </div>
+  </form>
+}

@@ -1,0 +1,62 @@
+import test_tabs { css, open_tab, wait }
+import ../helpers { heading, name_world, open_still }
+
+with test_tabs
+
+test "a world can be named once the ship is there, and keeps its name and note" {
+  set_time_limit(2m)
+  tab = open_still(address: "/?at=nede-lexe-333-c")
+  expect not tab.is_visible("Save to logbook")
+  tab.click("Fly here: 1 jump, 4.8 light years")
+  tab.type("Name", "   ")
+  expect tab.is_disabled("Save to logbook")
+  tab.type("Note", "Bring a coat.")
+  name_world(tab, " Haven ")
+  tab.reload()
+  wait(100ms)
+  expect heading(tab) == "Haven" and tab.is_visible("Bring a coat.")
+}
+
+test "a half-typed name doesn't follow you to the next world, and a canceled one isn't kept" {
+  set_time_limit(2m)
+  tab = open_still(address: "/?at=nede-lexe-73-f")
+  tab.type("Name", "Hav")
+  tab.click("System")
+  tab.click("Planet")
+  expect tab.value("Name") == ""
+  name_world(tab, "Kiln")
+  tab.click("Edit")
+  tab.type("Name", "Oven")
+  tab.click("Cancel")
+  expect heading(tab) == "Kiln"
+  tab.click("Edit")
+  name_world(tab, "Forge")
+  tab.click("System")
+  expect tab.texts(css(".tile strong"))[..2] == ["Forge", "Nede Lexe 73 c"]
+}
+
+test "Undo brings back a removed name, unless the world has a new one" {
+  set_time_limit(2m)
+  tab = open_still(address: "/?at=nede-lexe-73-f")
+  name_world(tab, "Haven")
+  tab.click("Remove")
+  expect heading(tab) == "Nede Lexe 73 f"
+  tab.click("Undo")
+  expect heading(tab) == "Haven"
+  tab.click("Remove")
+  name_world(tab, "Harbor")
+  tab.click("Undo")
+  expect heading(tab) == "Harbor"
+}
+
+test "a friend who opens a copied link finds the same world, and is told its name" {
+  set_time_limit(2m)
+  tab = open_still(address: "/?at=nede-lexe-73-f")
+  name_world(tab, "Salt & Rain")
+  tab.click("Copy link")
+  query = tab.copied()?.cut('?').1 else panic("a link was copied")
+  friend = open_tab("/?{query}", browser: "friend")
+  expect heading(friend) == "Nede Lexe 73 f"
+  expect friend.is_visible("The sender calls it “Salt & Rain”.")
+  expect friend.texts(css("dd")) == tab.texts(css("dd"))
+}

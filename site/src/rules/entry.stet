@@ -1,0 +1,39 @@
+// A logbook entry keeps only an address and a person's own words. The rest is worked out again.
+import json { Json }
+import unicode
+import ./address { Address, Orbit, Place }
+import ./galaxy { Galaxy }
+import ./planet { Planet, planets_of }
+import ./star { star_at }
+import ./wonder { Wonder, wonders_of }
+
+pub const longest_name = 40
+
+pub type Name = Text where 1 <= it.char_count() <= longest_name
+
+pub fn read_name(typed: Str) -> Name? { Name.of(unicode.trim(typed)) }
+
+pub data Entry { seed: Text, star: Address, orbit: Orbit, name: Name, note: Text, named_at: Moment }
+pub Entry is Json
+
+pub fn Entry.place(self) -> Place { Place { star: @star, orbit: @orbit } }
+
+// A world has just one key, so naming it twice can't enter it twice.
+pub fn key_for(seed: Str, place: Place) -> Text { "{place.slug()} in {seed}" }
+
+pub data Discovery { entry: Entry, planet: Planet, wonders: List<Wonder> }
+
+// The entries that are about one galaxy's planets, newest first.
+pub fn discoveries_in(galaxy: Galaxy, entries: [Entry]) -> List<Discovery> {
+  entries
+    .filter(entry => entry.seed == galaxy.seed)
+    .sorted_by(entry => -entry.named_at.ms())
+    .filter_map(entry => {
+      star = try star_at(galaxy, entry.star)
+      planet = try planets_of(star).get(entry.orbit)
+      Discovery { entry, planet, wonders: wonders_of(star.nature().kind, planet) }
+    })
+}
+
+expect read_name("\u{a0} Haven ") == "Haven" and read_name(" \u{3000}") is none
+expect read_name("é".repeat(40)) is not none and read_name("e".repeat(41)) is none

@@ -1,0 +1,41 @@
+import storage
+import widgets/toasts
+import ../rules/address { Place }
+import ../rules/entry { Entry, Name, discoveries_in, key_for }
+import ../rules/planet { Planet }
+import ./target
+
+live records = storage.records<Entry>("logbook")
+
+pub live is_loading = @records.is_loading
+pub live discoveries = discoveries_in(target.galaxy, @records.all.values())
+pub live wonders_found = Set.of(@discoveries.flat_map(discovery => discovery.wonders))
+
+// The other galaxies that have named worlds.
+pub live other_seeds = Set.of(@records.all.values().map(entry => entry.seed))
+  .keys()
+  .filter(seed => seed != target.seed)
+  .sorted()
+
+pub fn entry_for(place: Place) -> Entry? { @records.all.get(key_for(target.seed, place)) }
+
+pub fn name_of(place: Place) -> Text? { entry_for(place)?.name }
+
+// A world that's renamed keeps its date.
+pub fn write(planet: Planet, name: Name, note: Str) {
+  named_at = entry_for(planet.place)?.named_at else Clock.now()
+  (star, orbit) = (planet.place.star, planet.orbit)
+  entry = Entry { seed: target.seed, star, orbit, name, note, named_at }
+  @records.set(key_for(entry.seed, entry.place()), entry)
+}
+
+pub action strike_out(entry: Entry) {
+  overlap if running
+
+  key = key_for(entry.seed, entry.place())
+  @records.remove(key)
+  is_undone = await toasts.show_with_button("{entry.name} is out of your logbook.", "Undo")
+
+  // The world may have been given a new name meanwhile.
+  if is_undone and not @records.all.has(key) { @records.set(key, entry) }
+}

@@ -1,0 +1,74 @@
+// Each galaxy has its own ship, which stays where it was left.
+import storage
+import widgets/toasts
+import ../rules/address { Place }
+import ../rules/route { Route }
+import ../rules/search { plot_route }
+import ../rules/star { Star, star_at }
+import ../rules/voyage { Fleet }
+import ./animation { animate }
+import ./target
+import ./telescope
+
+// `leg` counts the jumps that are done, and `share` is how far along the next one the ship is.
+pub data Flight { route: Route, leg: Int = 0, share: F64 = 0.0 }
+
+live fleet = storage.slot("fleet", Fleet())
+
+pub live voyage = @fleet.value.voyage_in(target.galaxy)
+pub live star = star_at(target.galaxy, @voyage.ship) else panic("a voyage's star has been checked")
+
+pub var flight: Flight? = none
+
+// The way to the chosen star.
+pub live course: Route? = if @flight is none and target.star is some(goal) {
+  plot_route(target.galaxy, @star, goal)
+} else {
+  none
+}
+
+task stop_on_leaving_galaxy {
+  restart on target.seed
+
+  stop()
+}
+
+pub fn is_at(star: Star) -> Bool { @flight is none and @voyage.ship == star.address }
+
+// Flies a route, and then looks at `goal`. Each jump is saved as it's made.
+pub action fly(route: Route, goal: Place) {
+  skip if running
+
+  @flight = Flight { route }
+  telescope.look_along(route)
+  await until not telescope.glide_to.running
+  seconds = (6.0 / F64(route.jumps())).clamp(0.12, 0.7)
+  for leg in 0..route.jumps() {
+    await animate(seconds, share => @flight = Flight { route, leg, share })
+    if not jump(route.stars[leg], route.stars[leg + 1]) {
+      @flight = none
+      toasts.show("The flight is off, because another tab has moved the ship.", kind: :warning)
+      return
+    }
+  }
+
+  @flight = none
+  telescope.visit(goal)
+}
+
+// The ship stays at the last star that it reached.
+pub fn stop() {
+  fly.stop()
+  @flight = none
+}
+
+pub fn begin_voyage(start: Star) {
+  stop()
+  seed = target.seed
+  @fleet.change(it => it.begin_voyage(seed, start))
+}
+
+fn jump(from: Star, to: Star) -> Bool {
+  galaxy = target.galaxy
+  @fleet.change(it => it.jump(galaxy, from, to))
+}

@@ -1,0 +1,67 @@
+import test_tabs { BrowserTab, becomes_true, css, wait }
+import ../helpers { heading, open_still, ship_status }
+
+with test_tabs
+
+const at_home: List<Text> = ["At Nede Lexe 73", "0 jumps, 0 light years"]
+
+// Starts a flight of four jumps, and returns during the first.
+fn set_out() -> BrowserTab {
+  tab = open_still(address: "/?at=nede-lexe-211")
+  tab.click("Neighborhood")
+  tab.set_reduced_motion(false)
+  tab.set_frame_rate(4)
+  tab.click("Fly here: 4 jumps, 16 light years")
+  expect ship_status(tab) == ["Bound for Nede Lexe 211", "Jump 1 of 4"]
+  tab
+}
+
+test "the ship flies to a star, adds up its jumps, and is still there after a reload" {
+  set_time_limit(2m)
+  tab = open_still(address: "/?at=nede-lexe-333")
+  expect ship_status(tab) == at_home
+  tab.click("Fly here: 1 jump, 4.8 light years")
+  expect tab.is_visible("Your ship is here.")
+  tab.visit("/?at=nede-lexe-73-f")
+  expect ship_status(tab) == ["At Nede Lexe 333", "1 jump, 4.8 light years"]
+  tab.click("Fly here: 1 jump, 4.8 light years")
+  expect ship_status(tab) == ["At Nede Lexe 73", "2 jumps, 9.7 light years"]
+  expect heading(tab) == "Nede Lexe 73 f"
+}
+
+test "Stop leaves the ship at the last star that it reached" {
+  set_time_limit(2m)
+  tab = set_out()
+  expect becomes_true(10s, () => tab.is_visible("Jump 3 of 4"))
+  tab.click("Stop")
+  wait(5s)
+  expect ship_status(tab)[1].starts_with("2 jumps")
+  expect tab.has_text(css(".page"), "Fly here: 2 jumps")
+}
+
+test "when two tabs fly the ship at once, the one that jumps first keeps it" {
+  set_time_limit(2m)
+  other = open_still(address: "/?at=nede-lexe-333")
+  tab = set_out()
+  other.click("Fly here: 1 jump, 4.8 light years")
+  wait(4s)
+  expect other.is_visible("The flight is off, because another tab has moved the ship.")
+  expect ship_status(tab) == ["At Nede Lexe 211", "4 jumps, 16 light years"]
+  expect ship_status(other) == ship_status(tab)
+}
+
+test "a far star can't be flown to, but a new voyage can begin there" {
+  set_time_limit(2m)
+  tab = open_still(address: "/?at=tali-soje-5")
+  expect tab.has_text(css(".far"), "and can plot a course only 250 ahead.")
+  tab.click("Begin a new voyage here")
+  tab.click("Cancel")
+  expect ship_status(tab) == at_home
+  tab.click("Begin a new voyage here")
+  tab.click("Begin")
+  expect ship_status(tab) == ["At Tali Soje 5", "0 jumps, 0 light years"]
+
+  saved_text = tab.stored(:local, "fleet") else panic("the voyage was saved")
+  tab.store(:local, "fleet", saved_text.replace(`"number":5`, `"number":99999`))
+  expect ship_status(tab) == at_home
+}
