@@ -35,6 +35,15 @@ body { margin: 0; background: var(--space); }
   border-left: 1px solid var(--border);
 }
 
+.desk > header {
+  display: flex;
+  align-items: center;
+  padding: 6px 12px 0 20px;
+  border-bottom: 1px solid var(--border);
+}
+
+.desk [role="tablist"] { flex: 1; border: 0; box-shadow: none; }
+
 .page {
   display: grid;
   flex: 1;

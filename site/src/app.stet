@@ -4,7 +4,7 @@ import widgets/toasts
 import widgets/tooltips
 import ./map/hud { Hud }
 import ./map/sky { Sky }
-import ./panel/eyepiece { Eyepiece }
+import ./panel/desk { Desk }
 import ./state/telescope
 
 const config = site.Config { base: "./" }
@@ -15,7 +15,7 @@ view Page() {
       <Sky/>
       <Hud/>
     </div>
-    <aside class="desk"><div class="page"><Eyepiece/></div></aside>
+    <Desk/>
     <dialog.ConfirmDialog/>
     <toasts.ToastList/>
     <tooltips.Tooltips/>

@@ -4,7 +4,9 @@ import math { pi }
 import ../paint/pen { Pen, draw_label, stroke_in, trace_circle }
 import ../rules/curves { blend, ease }
 import ../rules/route { Route, jump_light_years }
+import ../rules/rumor { Rumor }
 import ../rules/star { Star }
+import ../state/desk
 import ../state/ship { Flight }
 import ../state/target
 import ./camera { Camera, Pixel }
@@ -15,6 +17,10 @@ const gold = "#e9b866"
 pub fn draw_marks(pen: Pen, camera: Camera, opacity: F64) {
   if opacity == 0.0 { return }
   pen.global_alpha = opacity
+  if camera.shot.span < 300.0 {
+    for rumor in desk.rumors { draw_rumor(pen, camera, rumor) }
+  }
+
   if (ship.flight?.route else ship.course) is some(route) { draw_route(pen, camera, route) }
   if pointer.hovered_star is some(star) { draw_ring(pen, camera, star, "#9aa1bc") }
   if target.star is some(star) { draw_ring(pen, camera, star, "#ffffff") }
@@ -32,6 +38,18 @@ fn draw_ring(pen: Pen, camera: Camera, star: Star, color: Str) {
   trace_circle(pen, center, 11.0)
   stroke_in(pen, color)
   draw_label(pen, star.name(), center.x, center.y + 27.0, color)
+}
+
+fn draw_rumor(pen: Pen, camera: Camera, rumor: Rumor) {
+  end = camera.pixel_of(rumor.route.end().position())
+  pen.set_line_dash([3, 3])
+  trace_circle(pen, end, 11.5)
+  stroke_in(pen, gold)
+  pen.set_line_dash(List<Int>())
+  if rumor.wonder == desk.considered {
+    draw_route(pen, camera, rumor.route)
+    draw_label(pen, rumor.wonder.title, end.x, end.y - 18.0, color: gold)
+  }
 }
 
 fn draw_route(pen: Pen, camera: Camera, route: Route) {

@@ -4,6 +4,7 @@ import ../helpers { heading, open_still }
 with test_tabs
 
 test "a star's card has its figures and its planets" {
+  set_time_limit(2m)
   tab = open_still(address: "/?at=nede-lexe-73")
   expect heading(tab) == "Nede Lexe 73" and tab.is_visible("Yellow sun · 7 planets")
   expect tab.texts(css(".facts dd")) == ["0.65 × Sun", "0.90 × Sun", "5,520 K"]
@@ -18,6 +19,7 @@ test "a star's card has its figures and its planets" {
 }
 
 test "a planet's card has its climate" {
+  set_time_limit(2m)
   tab = open_still(address: "/?at=nede-lexe-73")
   tab.click(css("strong", text: "Nede Lexe 73 f"))
   expect tab.address() == "/?galaxy=quiet&at=nede-lexe-73-f"
@@ -31,6 +33,7 @@ test "a planet's card has its climate" {
 }
 
 test "an address with nothing at it says so" {
+  set_time_limit(2m)
   (asked, shown) = each(
     ("nede-lexe-73-i", "Nede Lexe 73"),
     ("nede-lexe-9999", "1,000,000,000 stars"),

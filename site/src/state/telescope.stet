@@ -11,6 +11,7 @@ import ../rules/route { Route }
 import ../rules/square { Point }
 import ../rules/star { Star }
 import ./animation { animate }
+import ./desk
 import ./target
 
 const neighborhood_span = 42.0
@@ -66,6 +67,7 @@ pub fn resize(width: F64, height: F64) {
 // Chooses a star or a planet, and goes close to it.
 pub fn visit(place: Place) {
   target.step_to(place)
+  desk.turn_to(:telescope)
   glide_to(shot_of_target())
 }
 

@@ -1,0 +1,28 @@
+import widgets/tabs
+import ../state/desk { DeskPage }
+import ../state/target
+import ./eyepiece { Eyepiece }
+import ./rumors { Rumors }
+
+pub view Desk() {
+  <aside class="desk">
+    <header>
+      <tabs.Tabs
+        id="desk"
+        aria-label="Desk"
+        items={DeskPage.all}
+        selected={desk.page}
+        on.select={desk.turn_to(value)}
+      >
+        view label(page) { {page.label} }
+      </tabs.Tabs>
+    </header>
+    // The key scrolls each new subject back to its top.
+    <tabs.Panel id="desk" class="page" key={(desk.page, target.star?.address, target.planet?.orbit)}>
+      match desk.page {
+        :telescope => <Eyepiece/>
+        :rumors => <Rumors/>
+      }
+    </tabs.Panel>
+  </aside>
+}
