@@ -3,6 +3,7 @@ import browser
 import extra/gestures
 import ../paint/glow { empty_space }
 import ../paint/pen { Pen }
+import ../state/desk
 import ../state/logbook
 import ../state/ship
 import ../state/target
@@ -20,6 +21,7 @@ live scene = (
   (telescope.camera, telescope.region, telescope.is_counting),
   (target.star, target.planet, pointer.hovered_star),
   (ship.star, ship.flight, logbook.discoveries),
+  (desk.rumors, desk.considered),
   (tiles.revision, system.revision),
 )
 
