@@ -83,7 +83,7 @@ body { margin: 0; background: var(--space); }
 }
 
 :is(a, button).tile:hover { border-color: var(--gold); }
-.tile .portrait { flex: none; width: 60px; height: 60px; margin: -8px -4px -8px -6px; }
+.tile .portrait { flex: none; width: var(--portrait-size, 60px); height: auto; margin: -8px -5px; }
 .tiles { display: grid; gap: 6px; padding: 0; list-style: none; }
 .lines { display: grid; flex: 1; min-width: 0; overflow-wrap: anywhere; }
 .lines strong { font-weight: 500; }

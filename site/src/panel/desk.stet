@@ -2,6 +2,7 @@ import widgets/tabs
 import ../state/desk { DeskPage }
 import ../state/target
 import ./eyepiece { Eyepiece }
+import ./logbook_page { LogbookPage }
 import ./rumors { Rumors }
 
 pub view Desk() {
@@ -22,6 +23,7 @@ pub view Desk() {
       match desk.page {
         :telescope => <Eyepiece/>
         :rumors => <Rumors/>
+        :logbook => <LogbookPage/>
       }
     </tabs.Panel>
   </aside>

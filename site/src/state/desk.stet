@@ -8,6 +8,7 @@ import ./target
 pub table DeskPage | label: Str {
   telescope | "Telescope"
   rumors | "Rumors"
+  logbook | "Logbook"
 }
 
 pub var page = DeskPage.telescope

@@ -1,0 +1,58 @@
+import locale
+import ../rules/entry { Discovery }
+import ../rules/wonder { Wonder }
+import ../state/logbook
+import ../state/target
+import ../state/telescope
+import ./portrait { Portrait }
+import ./sharing { ShareButton }
+import ./wording { counted }
+
+pub view LogbookPage() {
+  <hgroup>
+    <p class="eyebrow">"Your logbook for the galaxy “{target.seed}”"</p>
+    <h2>"{counted(logbook.discoveries.size, "world")} named"</h2>
+  </hgroup>
+  if logbook.discoveries.is_empty() {
+    <p class="muted">"Fly to any planet and give it a name, and its portrait will hang here."</p>
+  } else {
+    <ul class="gallery">
+      for discovery in logbook.discoveries key discovery.planet.place.slug() {
+        <Plate discovery={discovery}/>
+      }
+    </ul>
+  }
+  <h3 class="eyebrow">"{logbook.wonders_found.size} of {Wonder.all.size} wonders"</h3>
+  <ul class="wonders">
+    for wonder in Wonder.all {
+      is_found = logbook.wonders_found.has(wonder)
+      <li class.found={is_found}>
+        <span role="img" aria-label={if is_found { "Found:" } else { "Not found:" }}>
+          if is_found { "★" } else { "☆" }
+        </span>
+        <span>{wonder.title}</span>
+      </li>
+    }
+  </ul>
+  if not logbook.other_seeds.is_empty() {
+    <h3 class="eyebrow">"You've named worlds in other galaxies"</h3>
+    <div class="row">
+      for seed in logbook.other_seeds { <a href={target.link_to(seed, none)}>{seed}</a> }
+    </div>
+  }
+}
+
+view Plate(discovery: Discovery) {
+  live entry = discovery.entry
+
+  <li>
+    <button class="plain tile" on.click={telescope.visit(@entry.place())}>
+      <Portrait planet={discovery.planet}/>
+      <strong>{@entry.name}</strong>
+      <small>{discovery.wonders.first()?.title else discovery.planet.kind().label}</small>
+      <small>{@entry.place().text()}</small>
+      if locale.local_date(@entry.named_at) is some(day) { <small>{locale.date(day)}</small> }
+    </button>
+    <span class="corner"><ShareButton place={@entry.place()}/></span>
+  </li>
+}
