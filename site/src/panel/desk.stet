@@ -19,7 +19,11 @@ pub view Desk() {
       </tabs.Tabs>
     </header>
     // The key scrolls each new subject back to its top.
-    <tabs.Panel id="desk" class="page" key={(desk.page, target.star?.address, target.planet?.orbit)}>
+    <tabs.Panel
+      id="desk"
+      class="page"
+      key={(desk.page, target.star?.address, target.planet?.orbit)}
+    >
       match desk.page {
         :telescope => <Eyepiece/>
         :rumors => <Rumors/>

@@ -6,9 +6,9 @@ import ./ship
 import ./target
 
 pub table DeskPage | label: Str {
-  telescope | "Telescope"
-  rumors | "Rumors"
-  logbook | "Logbook"
+  telescope        | "Telescope"
+  rumors           | "Rumors"
+  logbook          | "Logbook"
 }
 
 pub var page = DeskPage.telescope
@@ -22,7 +22,9 @@ live named = logbook.discoveries.map(discovery => discovery.planet.place)
 pub live rumors: List<Rumor> = if @page == :rumors and ship.flight is none {
   gather_rumors(target.galaxy, ship.star, @named)
     .sorted_by(rumor => logbook.wonders_found.has(rumor.wonder))
-} else { [] }
+} else {
+  []
+}
 
 task show_what_was_chosen {
   restart on target.seed, target.star, target.planet
