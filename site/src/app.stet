@@ -1,3 +1,4 @@
+import icons { Icon }
 import site
 import widgets/dialog
 import widgets/toasts
@@ -5,17 +6,29 @@ import widgets/tooltips
 import ./map/hud { Hud }
 import ./map/sky { Sky }
 import ./panel/desk { Desk }
-import ./state/telescope
+import ./panel/finder { Finder }
 
 const config = site.Config { base: "./" }
 
 view Page() {
+  var is_finding = false
+
   <main class="observatory dark">
     <div class="window">
       <Sky/>
       <Hud/>
     </div>
-    <Desk/>
+    <Desk>
+      <button
+        class="ghost icon"
+        aria-label="Find a place"
+        data-tip="Find a place"
+        on.click={@is_finding = true}
+      >
+        <Icon name={icons.search}/>
+      </button>
+    </Desk>
+    if @is_finding { <Finder on.close={@is_finding = false}/> }
     <dialog.ConfirmDialog/>
     <toasts.ToastList/>
     <tooltips.Tooltips/>

@@ -5,7 +5,8 @@ import ./eyepiece { Eyepiece }
 import ./logbook_page { LogbookPage }
 import ./rumors { Rumors }
 
-pub view Desk() {
+// The children are buttons, which go beside the tabs.
+pub view Desk(children: view()) {
   <aside class="desk">
     <header>
       <tabs.Tabs
@@ -17,6 +18,7 @@ pub view Desk() {
       >
         view label(page) { {page.label} }
       </tabs.Tabs>
+      children()
     </header>
     // The key scrolls each new subject back to its top.
     <tabs.Panel

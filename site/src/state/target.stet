@@ -1,6 +1,7 @@
 // The galaxy, star and planet that are chosen. They're kept in the page's address and nowhere else,
 // so a link always shows what its sender saw.
 import router
+import unicode
 import ../rules/address { Place }
 import ../rules/entry { read_name }
 import ../rules/galaxy { Galaxy }
@@ -9,7 +10,7 @@ import ../rules/star { Star, star_at }
 
 const first_seed = "quiet"
 
-pub live seed = router.query("galaxy") else first_seed
+pub live seed = read_seed(router.query("galaxy") else "")
 pub live galaxy = Galaxy(@seed)
 
 live asked = router.query("at") else ""
@@ -27,6 +28,10 @@ pub live is_missing = if @place?.orbit is none {
   @asked != "" and @star is none
 } else {
   @planet is none
+}
+
+pub fn read_seed(typed: Str) -> Text {
+  if unicode.trim(typed) == "" { first_seed } else { unicode.trim(typed) }
 }
 
 pub fn link_to(seed: Str, place: Place?) -> Href {
