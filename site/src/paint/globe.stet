@@ -40,7 +40,7 @@ pub fn paint_globe(planet: Planet, size: u16) -> Globe {
 pub fn Globe.turn_to(self, turns: F64) {
   (some(barrel), some(face)) = (@barrel.get_context("2d"), @face.get_context("2d")) else return
   (width, size) = (F64(@map.width), F64(@map.height))
-  middle = if @planet.is_locked { 0.62 } else { turns + 0.5 }
+  middle = if @planet.is_locked { 0.56 } else { turns + 0.5 }
   for strip in 0..strip_count {
     left = (size * F64(strip) / F64(strip_count)).round()
     right = (size * F64(strip + 1) / F64(strip_count)).round()
@@ -140,14 +140,13 @@ fn draw_half_rings(pen: Pen, planet: Planet, start_angle: F64) {
   pen.restore()
 }
 
-// Every moon is drawn, to one side of the planet or the other.
 fn draw_moons(pen: Pen, planet: Planet, sunward: F64) {
   var dice = Dice(planet.key +% 2)
   for _ in 0..planet.moons {
-    angle = dice.between(0.3, 1.0) + pi * F64(dice.whole(0, 1))
+    angle = dice.between(0.0, tau)
     distance = dice.between(1.2, 1.6)
     size = dice.between(0.3, 0.7) / F64(planet.radius).sqrt()
-    moon = Pixel { x: distance * angle.cos(), y: -distance * angle.sin() }
+    moon = Pixel { x: distance * angle.cos(), y: distance * angle.sin() }
     (noon_x, noon_y) = (moon.x + 0.7 * size * sunward.cos(), moon.y + 0.7 * size * sunward.sin())
     light = pen.create_radial_gradient(noon_x, noon_y, 0.5 * size, noon_x, noon_y, 1.7 * size)
     light.add_color_stop(0, hex(0xe0dad0).times(dice.between(0.7, 1.0)).css())

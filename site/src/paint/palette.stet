@@ -14,7 +14,7 @@ pub fn Palette.new(planet: Planet) -> Palette {
   kind = planet.kind()
   (dark, light) = ground_colors(kind)[dice.whole(0, 2)]
   plants = plant_colors[dice.whole(0, 4)]
-  is_green = planet.ground().sea > 0 and planet.climate.kelvin > 265
+  is_green = planet.ground().sea > 0 and 265 < planet.climate.kelvin < 335
   Palette {
     dark: hex(dark),
     light: hex(light),

@@ -1,6 +1,7 @@
 // Paints a flat map of a planet. Each pixel stands for the same area, and the middle of the map is
 // the point that a locked planet turns to its star.
 import ../rules/curves { ramp }
+import ../rules/dice { Dice, mix }
 import ../rules/planet { Planet }
 import ./color { Bitmap, Color, hex }
 import ./palette { Palette }
@@ -16,6 +17,7 @@ const fresh_lava = hex(0xffd25e)
 pub fn paint_surface(planet: Planet, rows: u16) -> Bitmap {
   var map = Bitmap(3 * rows, rows)
   (kind, palette, terrain) = (planet.kind(), Palette(planet), Terrain(planet))
+  is_airless = planet.ground().pressure == 0
   equator = List.filled_by(map.width, column => Spot(F64(column) / F64(map.width) - 0.5, 0.0))
   for row in 0..rows {
     meridian = Spot(0.0, (2.0 * F64(row) + 1.0) / F64(rows) - 1.0)
@@ -30,6 +32,8 @@ pub fn paint_surface(planet: Planet, rows: u16) -> Bitmap {
         :hot_giant | :gas_giant | :ice_giant => banded(planet, palette, spot)
         :greenhouse => palette.dark.toward(palette.light, ramp(damp_at(planet, spot), 0.15, 0.7))
         :lava => molten(planet, palette, spot)
+        :rock | :frozen if is_airless =>
+          rocky(planet, palette, terrain, spot).times(cratering(planet, spot))
         else => rocky(planet, palette, terrain, spot)
       }
 
@@ -56,6 +60,26 @@ fn rocky(planet: Planet, palette: Palette, terrain: Terrain, spot: Spot) -> Colo
     .toward(land, ramp(here.land, -0.002, 0.002))
     .toward(ice, ramp(here.ice, -0.006, 0.006))
     .toward(cloud_white, 0.92 * ramp(here.cloud, -0.02, 0.17))
+}
+
+// How much lighter or darker craters make a spot. Space is cut into cubes of three sizes, each with
+// a ball in it, and there's a crater wherever the ground passes through a ball.
+fn cratering(planet: Planet, spot: Spot) -> F64 {
+  var shade = 1.0
+  for cubes in [2.7, 6.3, 14.1] {
+    (x, y, z) = (spot.x * cubes + 20.3, spot.y * cubes + 20.6, spot.z * cubes + 20.1)
+    cube = (x.floor() * 40.0 + y.floor()) * 40.0 + z.floor()
+    var dice = Dice(mix(planet.key, u32(cube.to_int_clamped(0, 64_000))))
+    across = x - x.floor() - dice.between(0.35, 0.65)
+    down = y - y.floor() - dice.between(0.35, 0.65)
+    deep = z - z.floor() - dice.between(0.35, 0.65)
+    radius = dice.between(0.12, 0.29)
+    out = (across * across + down * down + deep * deep).sqrt() / radius
+    shade += 0.16 * ramp((out - 1.0).abs(), 0.2, 0.0)
+    shade += (0.3 * down / radius - 0.13) * ramp(out, 1.0, 0.85)
+  }
+
+  shade
 }
 
 fn molten(planet: Planet, palette: Palette, spot: Spot) -> Color {

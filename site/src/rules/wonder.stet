@@ -4,7 +4,7 @@ import ./star { StarKind }
 
 pub table Wonder | title: Str            | hearsay: Str {
   world_ocean    | "A world ocean"       | "A pilot circled it for a week, and found nowhere to land."
-  eyeball        | "An eyeball world"    | "One round sea stares at its sun. All the rest is ice."
+  eyeball        | "An eyeball world"    | "One round sea stares at its sun, out of a face of ice."
   ember          | "An ember giant"      | "A giant so near its star that its night side glows."
   court_of_moons | "A court of moons"    | "Someone counted fifty-five moons, and then lost count."
   last_oasis     | "A last oasis"        | "The seas have all but boiled away. A few lakes are holding out."
@@ -21,7 +21,7 @@ pub fn Wonder.fits(self, sun: StarKind, planet: Planet) -> Bool {
   (ground, kind, kelvin) = (planet.ground(), planet.kind(), planet.climate.kelvin)
   match self {
     :world_ocean => ground.sea == 100
-    :eyeball => planet.is_locked and ground.land == 0 and 5 <= ground.sea <= 45
+    :eyeball => planet.is_locked and ground.ice >= 70 and ground.sea >= 3 + 2 * ground.land
     :ember => kind == :hot_giant and kelvin >= 1_200
     :court_of_moons => planet.moons > 55
     :last_oasis => 1 <= ground.sea <= 10 and kelvin >= 295
