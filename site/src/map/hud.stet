@@ -26,7 +26,7 @@ pub view Hud() {
   </header>
   <ShipStatus/>
   <Buttons
-    can_zoom_in={true}
+    can_zoom_in={telescope.can_zoom_in}
     can_zoom_out={telescope.settled.shot.span < widest_span}
     on.zoom={telescope.zoom(value)}
   />

@@ -2,11 +2,14 @@
 import browser
 import math { pi }
 import ../paint/pen { Pen, draw_label, stroke_in, trace_circle }
+import ../panel/wording { counted }
 import ../rules/curves { blend, ease }
+import ../rules/entry { Discovery }
 import ../rules/route { Route, jump_light_years }
 import ../rules/rumor { Rumor }
 import ../rules/star { Star }
 import ../state/desk
+import ../state/logbook
 import ../state/ship { Flight }
 import ../state/target
 import ./camera { Camera, Pixel }
@@ -17,6 +20,7 @@ const gold = "#e9b866"
 pub fn draw_marks(pen: Pen, camera: Camera, opacity: F64) {
   if opacity == 0.0 { return }
   pen.global_alpha = opacity
+  for discovery in logbook.discoveries { draw_pin(pen, camera, discovery) }
   if camera.shot.span < 300.0 {
     for rumor in desk.rumors { draw_rumor(pen, camera, rumor) }
   }
@@ -30,6 +34,7 @@ pub fn draw_marks(pen: Pen, camera: Camera, opacity: F64) {
     draw_moored(pen, camera)
   }
 
+  draw_scale(pen, camera)
   pen.global_alpha = 1.0
 }
 
@@ -38,6 +43,35 @@ fn draw_ring(pen: Pen, camera: Camera, star: Star, color: Str) {
   trace_circle(pen, center, 11.0)
   stroke_in(pen, color)
   draw_label(pen, star.name(), center.x, center.y + 27.0, color)
+}
+
+// A small diamond marks each star that has a named world.
+fn draw_pin(pen: Pen, camera: Camera, discovery: Discovery) {
+  center = camera.pixel_of(discovery.star.position())
+  pen.begin_path()
+  for (x, y) in [(8.0, 0.0), (0.0, 8.0), (-8.0, 0.0), (0.0, -8.0)] {
+    pen.line_to(center.x + x, center.y + y)
+  }
+
+  pen.close_path()
+  stroke_in(pen, "#6fe3c1", width: 1.5)
+}
+
+// A bar as long as a power of ten light years, or two or five times that.
+fn draw_scale(pen: Pen, camera: Camera) {
+  longest = 130.0 / camera.scale()
+  power = 10.0.pow(longest.log10().floor())
+  length = power * ([5.0, 2.0].first_where(times => times * power <= longest) else 1.0)
+  if length < 1.0 { return }
+  (middle, half) = (camera.width - 78.0, length * camera.scale() / 2.0)
+  bottom = camera.height - 58.0
+  pen.begin_path()
+  for (x, y) in [(-half, 4.0), (-half, 0.0), (half, 0.0), (half, 4.0)] {
+    pen.line_to(middle + x, bottom - y)
+  }
+
+  stroke_in(pen, "#c9cee0", width: 2.0)
+  draw_label(pen, counted(length.round().to_int_clamped(), "light year"), middle, bottom - 9.0)
 }
 
 fn draw_rumor(pen: Pen, camera: Camera, rumor: Rumor) {

@@ -3,6 +3,7 @@ import browser
 import extra/gestures
 import ../paint/glow { empty_space }
 import ../paint/pen { Pen }
+import ../panel/wording { counted }
 import ../state/desk
 import ../state/logbook
 import ../state/ship
@@ -16,9 +17,18 @@ import ./marks { draw_marks }
 import ./pointer
 import ./tiles
 
+live shows_census = telescope.is_counting and desk.page == :telescope
+
+live description: Text = match telescope.level {
+  :galaxy => "A map of the galaxy"
+  :neighborhood => "A map of a neighborhood of stars"
+  :system => "A star and {counted(target.planets.size, "planet")}"
+  :planet => "A planet from close by"
+}
+
 // The canvas is drawn again whenever any of these changes.
 live scene = (
-  (telescope.camera, telescope.region, telescope.is_counting),
+  (telescope.camera, telescope.region, @shows_census),
   (target.star, target.planet, pointer.hovered_star),
   (ship.star, ship.flight, logbook.discoveries),
   (desk.rumors, desk.considered),
@@ -38,7 +48,7 @@ pub view Sky() {
     class.pointing={pointer.is_over_something}
     role="img"
     tabindex="0"
-    aria-label="A map of the galaxy"
+    aria-label="{@description}. The arrow keys move it, and plus and minus zoom."
     on.mount={await keep_drawn(element)}
     on.pointerdown={@pointers.press(event)}
     on.pointermove={move(event)}
@@ -83,7 +93,7 @@ fn draw(pen: Pen) {
   pen.fill_rect(0, 0, camera.width, camera.height)
   tiles.draw_glow(pen, camera)
   draw_starfield(pen, camera, telescope.starfield, 1.0 - system.nearness(camera))
-  if telescope.is_counting { draw_census(pen, camera, target.galaxy, telescope.region) }
+  if @shows_census { draw_census(pen, camera, target.galaxy, telescope.region) }
   draw_marks(pen, camera, 1.0 - system.nearness(camera))
   if target.star is some(star) { system.draw_system(pen, camera, star) }
 }

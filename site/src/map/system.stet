@@ -45,13 +45,16 @@ task paint_and_turn_close_up {
   @revision += 1
   start = await Window.next_frame()
   while not planet.is_locked and not prefers_stillness() {
+    await until telescope.level == :planet
     globe.turn_to((start - await Window.next_frame()) / milliseconds_per_turn)
     @revision += 1
   }
 }
 
 // How far the system has taken the place of the star map, from 0 to 1.
-pub fn nearness(camera: Camera) -> F64 { ramp(camera.shot.span.log2(), 3.0, 0.5) }
+pub fn nearness(camera: Camera) -> F64 {
+  if target.star is none { 0.0 } else { ramp(camera.shot.span.log2(), 3.0, 0.5) }
+}
 
 pub fn draw_system(pen: Pen, camera: Camera, star: Star) {
   presence = nearness(camera)

@@ -4,7 +4,7 @@ import unicode
 import ./address { Address, Orbit, Place }
 import ./galaxy { Galaxy }
 import ./planet { Planet, planets_of }
-import ./star { star_at }
+import ./star { Star, star_at }
 import ./wonder { Wonder, wonders_of }
 
 pub const longest_name = 40
@@ -21,7 +21,7 @@ pub fn Entry.place(self) -> Place { Place { star: @star, orbit: @orbit } }
 // A world has just one key, so naming it twice can't enter it twice.
 pub fn key_for(seed: Str, place: Place) -> Text { "{place.slug()} in {seed}" }
 
-pub data Discovery { entry: Entry, planet: Planet, wonders: List<Wonder> }
+pub data Discovery { entry: Entry, star: Star, planet: Planet, wonders: List<Wonder> }
 
 // The entries that are about one galaxy's planets, newest first.
 pub fn discoveries_in(galaxy: Galaxy, entries: [Entry]) -> List<Discovery> {
@@ -31,7 +31,7 @@ pub fn discoveries_in(galaxy: Galaxy, entries: [Entry]) -> List<Discovery> {
     .filter_map(entry => {
       star = try star_at(galaxy, entry.star)
       planet = try planets_of(star).get(entry.orbit)
-      Discovery { entry, planet, wonders: wonders_of(star.nature().kind, planet) }
+      Discovery { entry, star, planet, wonders: wonders_of(star.nature().kind, planet) }
     })
 }
 

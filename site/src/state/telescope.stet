@@ -52,6 +52,8 @@ pub live level: Level = if @settled.shot.span > 600.0 {
 // From far away, or with no star chosen, the telescope counts stars.
 pub live is_counting = @level == :galaxy or target.star is none
 
+pub live can_zoom_in = @settled.shot != @chosen_body?.close_up()
+
 // A link, a reload and the Back button all lead the view to what their address names.
 task follow_address {
   restart on router.url
