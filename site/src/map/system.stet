@@ -45,6 +45,8 @@ task paint_and_turn_close_up {
   @revision += 1
   start = await Window.next_frame()
   while not planet.is_locked and not prefers_stillness() {
+    // It turns so slowly that a few frames can be skipped, which spares a battery.
+    await sleep(40ms)
     await until telescope.level == :planet
     globe.turn_to((start - await Window.next_frame()) / milliseconds_per_turn)
     @revision += 1
