@@ -9,6 +9,9 @@
   --background: #0b0d18;
   --card: #131626;
   --popover: #131626;
+  --secondary: #262b45;
+  --muted: #1c2036;
+  --accent: #262b45;
   --border: #242940;
   --foreground: #e9eaf2;
   --muted-foreground: #9aa1bc;

@@ -1,5 +1,5 @@
-import test_tabs { css, open_tab, wait }
-import ./helpers { click_sky, heading, open_still, sky }
+import test_tabs { css, wait }
+import ./helpers { click_sky, heading, name_world, open_still, sky }
 
 with test_tabs
 
@@ -21,4 +21,29 @@ test "a click on the galaxy looks five times closer" {
   tab = open_still()
   click_sky(tab, 250.0, 200.0)
   expect tab.has_text(css(".page"), "A region 16,384 light years across")
+}
+
+test "on a phone, a newcomer gets from the first screen to a named world" {
+  set_time_limit(2m)
+  tab = open_still()
+  tab.resize(360, 740)
+  invitation = tab.bounding_box("Go to your ship")
+  expect invitation.y + invitation.height < 740.0
+  tab.tap("Go to your ship")
+  tab.tap("Chase: A survivor")
+  name_world(tab, "W".repeat(40))
+  for page in ["Telescope", "Rumors", "Logbook"] {
+    tab.tap(page)
+    expect not tab.overflows_horizontally(css(".page"))
+  }
+
+  expect heading(tab) == "1 world named"
+  ship = tab.bounding_box(css(".ship"))
+  expect ship.x + ship.width < tab.bounding_box("Zoom in").x
+}
+
+test "random use breaks nothing" {
+  set_time_limit(5m)
+  tab = open_still(address: "/?at=nede-lexe-73-f")
+  tab.run_random_steps(30)
 }

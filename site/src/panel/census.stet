@@ -4,6 +4,8 @@ import ../rules/address { Place, sector_name }
 import ../rules/galaxy { Region }
 import ../rules/square { light_years }
 import ../rules/star { numbered }
+import ../state/desk
+import ../state/ship
 import ../state/target
 import ../state/telescope
 import ./wording { counted }
@@ -26,6 +28,7 @@ pub view Census(region: Region) {
     </p>
     <h2>{counted(region.star_count, "star")}</h2>
   </hgroup>
+  if @square.depth == 0 { <Welcome/> }
   if not @square.is_sector() {
     <div class="quarters">
       for corner, quarter in target.galaxy.quarters(region) key corner {
@@ -50,4 +53,17 @@ pub view Census(region: Region) {
       }
     </div>
   }
+}
+
+view Welcome() {
+  fn go_to_ship() {
+    telescope.look_around(ship.star)
+    desk.turn_to(:rumors)
+  }
+
+  <p>
+    "Every point of light is a star that you can visit. Somewhere among them your ship is waiting, "
+    "and there's talk of strange worlds that nobody has named."
+  </p>
+  <button class="primary" on.click={go_to_ship()}>"Go to your ship"</button>
 }

@@ -1,6 +1,4 @@
 // Tells of whatever the telescope is pointed at.
-import ../state/desk
-import ../state/ship
 import ../state/target
 import ../state/telescope
 import ./census { Census }
@@ -19,19 +17,5 @@ pub view Eyepiece() {
     }
   } else {
     <Census region={telescope.region}/>
-    if telescope.region.square.depth == 0 { <Welcome/> }
   }
-}
-
-view Welcome() {
-  fn go_to_ship() {
-    telescope.look_around(ship.star)
-    desk.turn_to(:rumors)
-  }
-
-  <p>
-    "Every point of light is a star that you can visit. Somewhere among them your ship is waiting, "
-    "and there's talk of strange worlds that nobody has named."
-  </p>
-  <button class="primary" on.click={go_to_ship()}>"Go to your ship"</button>
 }
