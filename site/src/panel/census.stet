@@ -62,7 +62,7 @@ view Welcome() {
   }
 
   <p>
-    "Every point of light is a star that you can visit. Somewhere among them your ship is waiting, "
+    "Every point on this map is a star that you can visit. Your ship is waiting among them, "
     "and there's talk of strange worlds that nobody has named."
   </p>
   <button class="primary" on.click={go_to_ship()}>"Go to your ship"</button>
