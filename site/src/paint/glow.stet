@@ -36,8 +36,11 @@ fn glow_at(spiral: Spiral, x: F64, y: F64, depth: Depth) -> Color {
   soot = noise.layered(spiral.key +% 40, x / 4_500.0, y / 4_500.0, layers, 0.7)
   wisps = wisps_at(spiral, x, y, depth)
   young = here.disk.sqrt() * here.disk.sqrt().sqrt() * here.arm
-  light = bulge_light.times(7.0 * here.bulge + 0.7 * here.bulge.sqrt())
-    .plus(disk_light, 0.75 * here.disk)
+
+  // From close by, the core would wash out to a flat gray, so its glare is held down.
+  glare = 7.0 * here.bulge + 0.7 * here.bulge.sqrt()
+  light = bulge_light.times(glare / (1.0 + 1.5 * glare * ramp(F64(depth), 3.0, 11.0)))
+    .plus(disk_light, 0.75 * here.disk * (1.0 - here.bulge))
     .plus(young_light, young * (1.1 + 2.6 * ramp(clouds, 0.3, 0.75)))
     .plus(nebula_light, young * (2.6 * here.arm * ramp(clouds, 0.6, 0.76) + ramp(wisps, 0.0, 0.3)))
 
