@@ -24,6 +24,8 @@ test "a planet's card has its climate" {
   tab.click(css("strong", text: "Nede Lexe 73 f"))
   expect tab.address() == "/?galaxy=quiet&at=nede-lexe-73-f"
   expect tab.texts(css(".shares dd")) == ["0%", "75%", "25%", "60%"]
+  track = tab.bounding_box(css(".shares dd:last-child .track")).width
+  expect tab.bounding_box(css(".shares dd:last-child .track span")).width.is_near(0.6 * track, 1.0)
 
   // 0.647 suns at 0.805 AU is 0.998 of the Earth's light, and Kepler's law gives the year.
   expect tab.texts(css(".facts dd")) == [

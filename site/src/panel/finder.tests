@@ -1,5 +1,5 @@
-import test_tabs { role }
-import ../helpers { heading, open_still }
+import test_tabs { role, wait }
+import ../helpers { heading, open_still, sky }
 
 with test_tabs
 
@@ -33,4 +33,15 @@ test "an address shows the same system after a trip to another galaxy" {
     tab.click("Look there")
     expect (tab.screen() == before) == (seed != "amber")
   }
+}
+
+test "a new seed's galaxy is painted just as it is for someone who came straight there" {
+  set_time_limit(2m)
+  (tab, direct) = (open_still(), open_still(address: "/?galaxy=amber"))
+  expect tab.color_at(sky(), 380.0, 200.0) != direct.color_at(sky(), 380.0, 200.0)
+  tab.click("Find a place")
+  tab.type("Seed", "amber")
+  tab.click("Look there")
+  wait(100ms)
+  expect tab.color_at(sky(), 380.0, 200.0) == direct.color_at(sky(), 380.0, 200.0)
 }

@@ -1,5 +1,5 @@
 import test_tabs { BrowserTab, css, wait }
-import ../helpers { heading, open_still, sky }
+import ../helpers { heading, open_still, sky, star_named }
 
 with test_tabs
 
@@ -47,4 +47,13 @@ test "a drag takes over from a glide" {
   tab.pointer_up()
   wait(6s)
   expect heading(tab) == "Nede Lexe 73" and tab.color_at(sky(), 400.0, 250.0).r > 250
+}
+
+test "a planet's night is on the side away from its star" {
+  set_time_limit(2m)
+  tab = open_still(address: "/?at=nede-lexe-73-h")
+  outward = bodies_of(star_named("Nede Lexe 73"))[6].angle
+  (across, down) = (130.0 * outward.cos(), 130.0 * outward.sin())
+  expect tab.color_at(sky(), 300.0 + across, 250.0 + down).b < 40
+  expect tab.color_at(sky(), 300.0 - across, 250.0 - down).b > 150
 }
