@@ -9,6 +9,7 @@ pub const tile_pixels: u16 = 192
 pub const empty_space = hex(0x04050c)
 
 const bulge_light = hex(0xffc88a)
+const amber = hex(0xff8c3a)
 const disk_light = hex(0x9a92b8)
 const young_light = hex(0x5c94ff)
 const nebula_light = hex(0xff4f8e)
@@ -37,10 +38,12 @@ fn glow_at(spiral: Spiral, x: F64, y: F64, depth: Depth) -> Color {
   wisps = wisps_at(spiral, x, y, depth)
   young = here.disk.sqrt() * here.disk.sqrt().sqrt() * here.arm
 
-  // From close by, the core would wash out to a flat gray, so its glare is held down.
+  // From close by, the core would wash out to a flat gray, so its glare is held down and warmed.
   glare = 7.0 * here.bulge + 0.7 * here.bulge.sqrt()
-  light = bulge_light.times(glare / (1.0 + 1.5 * glare * ramp(F64(depth), 3.0, 11.0)))
-    .plus(disk_light, 0.75 * here.disk * (1.0 - here.bulge))
+  closeness = ramp(F64(depth), 2.0, 9.0)
+  light = bulge_light.toward(amber, closeness.sqrt())
+    .times(glare / (1.0 + 0.8 * glare * closeness))
+    .plus(disk_light, 0.75 * here.disk * ramp(here.bulge, 0.7, 0.0))
     .plus(young_light, young * (1.1 + 2.6 * ramp(clouds, 0.3, 0.75)))
     .plus(nebula_light, young * (2.6 * here.arm * ramp(clouds, 0.6, 0.76) + ramp(wisps, 0.0, 0.3)))
 
@@ -52,9 +55,9 @@ fn glow_at(spiral: Spiral, x: F64, y: F64, depth: Depth) -> Color {
 
 // Detail that's too fine to see from far away. It averages 0.
 fn wisps_at(spiral: Spiral, x: F64, y: F64, depth: Depth) -> F64 {
-  if depth <= 5 { return 0.0 }
-  wisps = noise.layered(spiral.key +% 60, x / 110.0, y / 110.0, u8(depth - 4), 0.68) - 0.5
-  wisps * ramp(F64(depth), 4.0, 9.0)
+  if depth <= 4 { return 0.0 }
+  wisps = noise.layered(spiral.key +% 60, x / 900.0, y / 900.0, u8(depth - 2), 0.82) - 0.5
+  wisps * ramp(F64(depth), 3.0, 9.0)
 }
 
 // Dust stops blue light most, and film fills up gently toward white.
