@@ -50,3 +50,12 @@ pub fn step_to(place: Place) {
 pub fn leave_planet() {
   if @planet is some(planet) { choose(Place { star: planet.place.star }) }
 }
+
+// A link's seed has to go on meaning the same galaxy.
+test read_seed {
+  ""             => "quiet"
+  " \u{a0}"      => "quiet"
+  "Quiet"        => "Quiet"
+  " two  words " => "two  words"
+  "café"         => "café"
+}
