@@ -32,6 +32,7 @@ pub type Region {
   // which lets a map show real stars from any height.
   pub readonly beacon: Light,
 }
+  claim @square.has(@beacon.position)
 
 pub fn Galaxy.new(seed: Str) -> Galaxy {
   key = key_of(seed)
@@ -139,6 +140,7 @@ fn Galaxy.weights(self, region: Region) -> [Weight; 4] {
 
 fn Region.quarter(self, corner: Corner, star_count: StarCount, heir: Corner) -> Region {
   require not @square.is_sector()
+  proved require heir == @square.corner_of(@beacon.position)
 
   square = @square.quarter(corner)
   key = mix(@key, u32(corner))

@@ -37,6 +37,9 @@ pub fn side_at(depth: Depth) -> Int { galaxy_side / squares_across[depth] }
 
 // It's none for a point outside the galaxy.
 pub fn Square.around(point: Point, depth: Depth) -> Square? {
+  claim (result is none) == not whole_galaxy.has(point)
+  claim if result is some(square) { square.depth == depth and square.has(point) }
+
   column = (point.x + galaxy_side / 2).floor_div(side_at(depth))
   row = (point.y + galaxy_side / 2).floor_div(side_at(depth))
   if not (0 <= column < squares_across[depth] and 0 <= row < squares_across[depth]) { return none }

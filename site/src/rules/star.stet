@@ -2,8 +2,10 @@
 import ./address { Address, StarNumber }
 import ./curves { blend }
 import ./dice { Dice, fraction_of, mix }
-import ./galaxy { Galaxy, Light, Region, somewhere_in }
-import ./square { Point }
+import ./galaxy { Galaxy, Light, Region, counts_add_up, somewhere_in }
+import ./square { Corner, Point, Square, sector_depth, whole_galaxy }
+
+part headcount
 
 pub table StarKind | label: Str {
   pulsar           | "Pulsar"
@@ -18,6 +20,7 @@ pub table StarKind | label: Str {
 
 // Only this file can make a Star, so each one is really in a galaxy.
 pub type Star { pub readonly address: Address, pub readonly light: Light }
+  claim @address.sector().has(@light.position)
 
 // It's none if the sector doesn't have that many stars.
 pub fn star_at(galaxy: Galaxy, address: Address) -> Star? {
