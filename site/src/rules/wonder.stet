@@ -18,6 +18,8 @@ pub table Wonder | title: Str            | hearsay: Str {
 }
 
 pub fn Wonder.fits(self, sun: StarKind, planet: Planet) -> Bool {
+  claim if result { @is_true_of(sun, planet) }
+
   (ground, kind, kelvin) = (planet.ground(), planet.kind(), planet.climate.kelvin)
   match self {
     :world_ocean => ground.sea == 100
@@ -38,6 +40,34 @@ pub fn Wonder.fits(self, sun: StarKind, planet: Planet) -> Bool {
   }
 }
 
+// What each rumor's words promise, in the figures that a visitor finds on the planet's card. It
+// calls none of the helpers that `fits` does, so that a slip in one of those can't change both.
+spec fn Wonder.is_true_of(self, sun: StarKind, planet: Planet) -> Bool {
+  celsius = planet.climate.kelvin - 273
+  ground = planet.climate.surface
+    else return (self == :ember and celsius >= 900)
+      or (self == :court_of_moons and planet.moons > 55)
+
+  has_beaches = ground.sea >= 10 and ground.land >= 10 and ground.pressure != 0
+  match self {
+    :world_ocean => ground.sea == 100
+    :eyeball => planet.is_locked and ground.ice > 50 and ground.sea > ground.land
+    :ember => false
+    :court_of_moons => planet.moons > 55
+    :last_oasis => 0 < ground.sea <= 10 and celsius > 20
+    :pearl => planet.radius > 100 and ground.ice == 100 and planet.has_rings
+    :ringed_garden => has_beaches and celsius < 50 and planet.has_rings
+    :survivor => sun == :white_dwarf and ground.sea > 10
+    :late_spring => sun == :red_giant and ground.sea > 10
+    :second_earth =>
+      sun == :yellow_sun and has_beaches and 5 <= celsius <= 25 and 90 <= planet.radius <= 110
+    :crowned_forge => celsius >= 700 and planet.has_rings
+    :lighthouse => sun == :pulsar and ground.sea == 0 and ground.ice >= 40
+  }
+}
+
 pub fn wonders_of(sun: StarKind, planet: Planet) -> List<Wonder> {
+  claim every wonder: Wonder { result.has(wonder) == wonder.fits(sun, planet) }
+
   Wonder.all.filter(wonder => wonder.fits(sun, planet))
 }
