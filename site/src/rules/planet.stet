@@ -1,6 +1,8 @@
 // A star's planets. Dice choose each one's distance and size, and its climate follows from those.
 import ./address { Orbit, Place }
-import ./climate { Climate, Distance, Radius, Surface, WorldKind, climate_of, smallest_giant }
+import ./climate {
+  Climate, Distance, Luminosity, Radius, Surface, WorldKind, climate_of, smallest_giant,
+}
 import ./dice { Dice, mix }
 import ./star { Nature, Star }
 
@@ -21,6 +23,15 @@ pub data Planet {
 
 // From the innermost outward. A star may have none.
 pub fn planets_of(star: Star) -> List<Planet> {
+  claim every orbit, planet in result {
+    planet.orbit == orbit and planet.place == Place { star: star.address, orbit: planet.orbit }
+  }
+
+  // A planet's climate follows from its star's light, its distance and its size, and nothing else.
+  claim every planet in result {
+    planet.climate == climate_of(luminosity_of(star.nature()), planet.distance, planet.radius)
+  }
+
   var dice = Dice(mix(star.key(), 8)), planets = List<Planet>()
   nature = star.nature()
   count = if dice.one_in(14) { 0 } else { dice.whole(1, 4) + dice.whole(0, 4) }
@@ -46,7 +57,6 @@ pub fn Planet.ground(self) -> Surface {
 fn form_planet(star: Star, nature: Nature, orbit: Orbit, earth_distances: F64) -> Planet {
   var dice = Dice(mix(star.key(), u32(orbit)))
   distance = (earth_distances * 1_000.0).to_int_clamped(1, 50_000_000)
-  luminosity = (nature.luminosity * 10_000.0).to_int_clamped(1, 2_000_000_000)
   radius = roll_radius(edit dice, is_cold: earth_distances > 2.5 * nature.luminosity.sqrt())
   is_giant = radius >= smallest_giant
   year_days = 365.25 * (earth_distances * earth_distances * earth_distances / nature.mass).sqrt()
@@ -64,8 +74,12 @@ fn form_planet(star: Star, nature: Nature, orbit: Orbit, earth_distances: F64) -
     is_locked,
     has_rings: dice.one_in(if is_giant and not is_locked { 3 } else { 30 }),
     moons: min(dice.whole(0, most_moons), dice.whole(0, most_moons)),
-    climate: climate_of(luminosity, distance, radius),
+    climate: climate_of(luminosity_of(nature), distance, radius),
   }
+}
+
+fn luminosity_of(nature: Nature) -> Luminosity {
+  (nature.luminosity * 10_000.0).to_int_clamped(1, 2_000_000_000)
 }
 
 // Most giants grow where it's cold enough to gather ice.
