@@ -9,6 +9,7 @@ pub fn can_jump(from: Star, to: Star) -> Bool {
   spec across = from.position().x - to.position().x
   spec down = from.position().y - to.position().y
   claim result == (from.address != to.address and across * across + down * down <= 5_000 * 5_000)
+  claim never panics
 
   from.address != to.address
     and from.position().squared_distance(to.position()) <= jump_range * jump_range

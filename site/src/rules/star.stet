@@ -40,10 +40,16 @@ pub fn stars_in(sector: Region) -> List<Star> {
   List.filled_by(sector.star_count, index => numbered(sector, index + 1))
 }
 
+// Another galaxy may have a star at the same address, but it's a different one.
+pub spec fn Star.is_in(self, galaxy: Galaxy) -> Bool {
+  identical(star_at(galaxy, @address), some(self))
+}
+
 // Each star that a sector lists is the very one that its address leads to.
-pub proof fn addresses_lead_to_their_stars(galaxy: Galaxy, nearby: Address) {
-  claim every star in stars_in(galaxy.region(nearby.sector())) {
-    identical(star_at(galaxy, star.address), some(star))
+pub proof fn addresses_lead_to_their_stars(galaxy: Galaxy, sector: Square) {
+  require sector.is_sector()
+  claim every star in stars_in(galaxy.region(sector)) {
+    star.is_in(galaxy) and star.address.sector() == sector
   }
 }
 

@@ -5,7 +5,7 @@ import ./galaxy { Galaxy, Region }
 import ./planet { planets_of }
 import ./route { can_jump }
 import ./square { Square, sector_depth }
-import ./star { Star, star_at, stars_in }
+import ./star { Star, addresses_lead_to_their_stars, star_at, stars_in }
 
 // A first voyage begins this many sectors from the center, which is 24,000 light years.
 const home_ring = 750
@@ -42,6 +42,11 @@ pub fn Fleet.new() -> Fleet { Fleet {} }
 
 // A saved voyage is ignored if its ship is at no star, which takes an edit by hand.
 pub fn Fleet.voyage_in(self, galaxy: Galaxy) -> Voyage {
+  claim star_at(galaxy, result.ship) is not none
+  claim if @voyages.get(galaxy.seed) is some(kept) and star_at(galaxy, kept.ship) is not none {
+    identical(result, kept)
+  }
+
   if @voyages.get(galaxy.seed) is some(saved) and star_at(galaxy, saved.ship) is not none {
     return saved
   }
@@ -49,20 +54,50 @@ pub fn Fleet.voyage_in(self, galaxy: Galaxy) -> Voyage {
   Voyage(home_star(galaxy).address)
 }
 
-pub fn Fleet.jump(edit self, galaxy: Galaxy, from: Star, to: Star) -> Bool {
+// It takes addresses, so that the jump is measured between this galaxy's stars and not another's.
+pub fn Fleet.jump(edit self, galaxy: Galaxy, from: Address, to: Address) -> Bool {
+  spec before = (old self).voyage_in(galaxy)
+  claim result == (before.ship == from and is_one_jump(galaxy, from, to))
+  claim if result {
+    @voyage_in(galaxy).ship == to and @voyage_in(galaxy).jumps == before.jumps + 1
+  }
+
+  claim if not result { identical(self, old self) }
+  claim @differs_only_in(galaxy.seed, old self)
+
+  (some(here), some(there)) = (star_at(galaxy, from), star_at(galaxy, to)) else return false
   var voyage = @voyage_in(galaxy)
-  if not voyage.jump(from, to) { return false }
+  if not voyage.jump(here, there) { return false }
   @voyages[galaxy.seed] = voyage
   true
 }
 
 pub fn Fleet.begin_voyage(edit self, seed: Str, start: Star) {
+  claim @voyages.get(seed) == Voyage { ship: start.address, jumps: 0, light_years: 0.0 }
+  claim @differs_only_in(seed, old self)
+
   @voyages[seed] = Voyage(start.address)
+}
+
+spec fn is_one_jump(galaxy: Galaxy, from: Address, to: Address) -> Bool {
+  star_at(galaxy, from) is some(here)
+    and star_at(galaxy, to) is some(there)
+    and can_jump(here, there)
+}
+
+spec fn Fleet.differs_only_in(self, seed: Str, earlier: Fleet) -> Bool {
+  every other: Text {
+    other == seed or identical(@voyages.get(other), earlier.voyages.get(other))
+  }
 }
 
 // A sun in the thick of an arm, with as many planets as can be had, and a sea on one of them.
 pub fn home_star(galaxy: Galaxy) -> Star {
-  stars_in(home_sector(galaxy)).max_by(star => {
+  claim result.is_in(galaxy)
+
+  sector = home_sector(galaxy)
+  proof addresses_lead_to_their_stars(galaxy, sector.square)
+  stars_in(sector).max_by(star => {
     planets = planets_of(star)
     has_sea = planets.any(planet => planet.kind() == :temperate)
     (has_sea, star.nature().kind == :yellow_sun, planets.size)
@@ -70,6 +105,8 @@ pub fn home_star(galaxy: Galaxy) -> Star {
 }
 
 fn home_sector(galaxy: Galaxy) -> Region {
+  claim result.square.is_sector() and identical(result, galaxy.region(result.square))
+
   var sectors = List<Region>()
   for east in -home_ring..=home_ring by 25 {
     south = (home_ring * home_ring - east * east).isqrt()

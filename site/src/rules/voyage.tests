@@ -15,3 +15,34 @@ test "the ship flies a route a jump at a time, and can't skip ahead or jump from
   expect voyage.ship == rumor.planet.place.star and voyage.jumps == stars.size - 1
   expect voyage.light_years == rumor.route.light_years()
 }
+
+fn neighbors_of(galaxy: Galaxy, address: Address) -> List<Address> {
+  from = star_at(galaxy, address) else panic("there's a star there")
+  stars_in(galaxy.region(address.sector()))
+    .filter(star => can_jump(from, star))
+    .map(star => star.address)
+}
+
+test "a jump that's short only in another galaxy is refused" {
+  (quiet, amber) = (Galaxy("quiet"), Galaxy("amber"))
+  home = home_star(quiet).address
+  far = Address { ..home, number: 24 }
+  var fleet = Fleet()
+  expect neighbors_of(amber, home).has(far) and not fleet.jump(quiet, home, far)
+  expect not fleet.jump(quiet, home, Address { ..home, number: 99_999 })
+  expect fleet.jump(quiet, home, neighbors_of(quiet, home)[0])
+}
+
+test "each galaxy's ship moves and retires by itself, and all of them are saved" {
+  (quiet, amber) = (Galaxy("quiet"), Galaxy("amber"))
+  var fleet = Fleet()
+  for galaxy in [quiet, amber, quiet] {
+    here = fleet.voyage_in(galaxy).ship
+    expect fleet.jump(galaxy, here, neighbors_of(galaxy, here)[0])
+  }
+
+  expect fleet.voyage_in(quiet).jumps == 2 and fleet.voyage_in(amber).jumps == 1
+  expect json.decode<Fleet>(json.encode(fleet)) == fleet
+  fleet.begin_voyage("quiet", home_star(quiet))
+  expect fleet.voyage_in(quiet).jumps == 0 and fleet.voyage_in(amber).jumps == 1
+}

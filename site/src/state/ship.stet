@@ -70,5 +70,5 @@ pub fn begin_voyage(start: Star) {
 
 fn jump(from: Star, to: Star) -> Bool {
   galaxy = target.galaxy
-  @fleet.change(it => it.jump(galaxy, from, to))
+  @fleet.change(it => it.jump(galaxy, from.address, to.address))
 }
