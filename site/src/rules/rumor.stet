@@ -26,9 +26,9 @@ pub fn gather_rumors(galaxy: Galaxy, ship: Star, named: [Place]) -> List<Rumor> 
     identical(rumor.route.start(), ship) and not named.has(rumor.planet.place)
   }
 
-  var search = Search(ship), rumors = List<Rumor>()
+  var search = Search(galaxy, ship), rumors = List<Rumor>()
   for _ in 0..systems_asked {
-    stop = search.next(galaxy) else break
+    stop = search.next() else break
     route = search.route_to(stop) else continue
     sun = route.end().nature().kind
     for planet in planets_of(route.end()) {

@@ -1,9 +1,10 @@
 // A search that spreads from star to star by jumps, and works out each sector as it gets there.
 // It only proposes routes. `Route.through` decides whether they can be flown.
+import ./chart { Chart }
 import ./galaxy { Galaxy }
-import ./route { Route, can_jump, jump_light_years, jump_range }
-import ./square { Point, Square, sector_depth }
-import ./star { Star, stars_in }
+import ./route { Route, can_jump, jump_light_years }
+import ./square { Point }
+import ./star { Star }
 
 // The navigator doesn't try to plot a course that's longer than this, as the crow flies.
 pub const plotting_light_years = 250
@@ -19,33 +20,23 @@ pub type Search {
   stops: List<Stop>,
   // The stops that haven't been looked out from, each with a guess at the jumps in all.
   frontier: Heap<(F64, Int)> = Heap(),
-  // The stars that haven't been reached, in cells that are one jump wide.
-  unreached: Map<Int, List<Star>> = Map(),
-  charted_sectors: Set<Int> = Set(),
+  unreached: Chart,
 }
 
 // With no goal, the search reaches stars in order of how few jumps they take.
-pub fn Search.new(start: Star, goal: Point? = none) -> Search {
-  var search = Search { start, goal, stops: [] }
+pub fn Search.new(galaxy: Galaxy, start: Star, goal: Point? = none) -> Search {
+  var search = Search { start, goal, stops: [], unreached: Chart(galaxy, start.address) }
   search.reach(Stop { star: start, jumps: 0, came_from: none })
   search
 }
 
 // The first stop is the start. It's none once every star within reach has been given.
-pub fn Search.next(edit self, galaxy: Galaxy) -> Stop? {
+pub fn Search.next(edit self) -> Stop? {
   claim identical(@start, old @start)
 
   (_, index) = try @frontier.pop((a, b) => a < b)
   stop = @stops[index]
-  here = stop.star.position()
-  for across in -1..=1 {
-    for down in -1..=1 {
-      near = Point { x: here.x + across * jump_range, y: here.y + down * jump_range }
-      @chart(galaxy, near)
-    }
-  }
-
-  for star in @take_neighbors(stop.star) {
+  for star in @unreached.take_neighbors(stop.star) {
     @reach(Stop { star, jumps: stop.jumps + 1, came_from: index })
   }
 
@@ -68,9 +59,9 @@ pub fn Search.route_to(self, stop: Stop) -> Route? {
 // Finds a short route, though not always the shortest.
 pub fn plot_route(galaxy: Galaxy, from: Star, to: Star) -> Route? {
   if from.position().light_years_to(to.position()) > F64(plotting_light_years) { return none }
-  var search = Search(from, goal: to.position())
+  var search = Search(galaxy, from, goal: to.position())
   for _ in 0..plotting_effort {
-    stop = try search.next(galaxy)
+    stop = try search.next()
     if stop.star.address == to.address { return search.route_to(stop) }
   }
 
@@ -83,34 +74,4 @@ fn Search.reach(edit self, stop: Stop) {
   guess = F64(stop.jumps) + 1.4 * left / F64(jump_light_years)
   @frontier.push((guess, @stops.size), (a, b) => a < b)
   @stops.push(stop)
-}
-
-fn Search.chart(edit self, galaxy: Galaxy, point: Point) {
-  sector = Square.around(point, sector_depth) else return
-  if @charted_sectors.has(sector.number()) { return }
-  @charted_sectors.add(sector.number())
-  for star in stars_in(galaxy.region(sector)) {
-    if star.address == @start.address { continue }
-    @unreached.get_or_insert(cell_beside(star.position(), 0, 0), []).push(star)
-  }
-}
-
-// Removes the stars that are one jump away from the unreached ones, and returns them.
-fn Search.take_neighbors(edit self, from: Star) -> List<Star> {
-  var neighbors = List<Star>()
-  for across in -1..=1 {
-    for down in -1..=1 {
-      if edit @unreached.get(cell_beside(from.position(), across, down)) is some(cell) {
-        neighbors.append(cell.filter(star => can_jump(from, star)))
-        cell.retain(star => not can_jump(from, star))
-      }
-    }
-  }
-
-  neighbors
-}
-
-// The number of the cell that's so many across and down from a point's own.
-fn cell_beside(point: Point, across: Int, down: Int) -> Int {
-  (point.y.floor_div(jump_range) + down) * 32_768 + point.x.floor_div(jump_range) + across
 }

@@ -1,5 +1,6 @@
 import ./address { Address }
-import ./star { star_at }
+import ./square { Square, sector_depth }
+import ./star { star_at, stars_in }
 
 fn brightest(galaxy: Galaxy, column: Int) -> Star {
   star_at(galaxy, Address { column, row: 2048, number: 1 }) else panic("the sector has stars")
@@ -34,8 +35,8 @@ fn fewest_jumps(stars: [Star], start: Star, most: Int) -> Map<Address, Int> {
 test "the search reaches each star once, by its fewest jumps" {
   galaxy = Galaxy("quiet")
   start = brightest(galaxy, each(2600, 2750, 2900, 3100, 3400, 3700))
-  var search = Search(start), found = Map<Address, Int>()
-  while search.next(galaxy) is some(stop) and stop.jumps <= 6 {
+  var search = Search(galaxy, start), found = Map<Address, Int>()
+  while search.next() is some(stop) and stop.jumps <= 6 {
     expect not found.has(stop.star.address)
     expect (search.route_to(stop)?.jumps() else 0) == stop.jumps
     found[stop.star.address] = stop.jumps
