@@ -1,4 +1,6 @@
 // What the ship can do in one jump, and chains of such jumps.
+import ./address { Address }
+import ./galaxy { Galaxy }
 import ./square { units_per_light_year }
 import ./star { Star }
 
@@ -22,6 +24,11 @@ pub type Route { pub readonly stars: List<Star> }
 
 // It's none unless the ship could fly it.
 pub fn Route.through(take stars: List<Star>) -> Route? {
+  spec chain = old stars
+  claim (result is not none)
+    == (chain.size >= 2 and every stop in 1..chain.size { can_jump(chain[stop - 1], chain[stop]) })
+  claim if result is some(route) { identical(route.stars, chain) }
+
   if stars.size < 2 { return none }
   for stop in 1..stars.size {
     if not can_jump(stars[stop - 1], stars[stop]) { return none }
@@ -33,6 +40,11 @@ pub fn Route.through(take stars: List<Star>) -> Route? {
 pub fn Route.start(self) -> Star { @stars[0] }
 pub fn Route.end(self) -> Star { @stars[@stars.size - 1] }
 pub fn Route.jumps(self) -> Int { @stars.size - 1 }
+
+// The route begins at that address, and all of its stars are that galaxy's own.
+pub spec fn Route.sets_out_from(self, galaxy: Galaxy, address: Address) -> Bool {
+  @stars[0].address == address and every star in @stars { star.is_in(galaxy) }
+}
 
 pub fn Route.light_years(self) -> F64 {
   var total = 0.0

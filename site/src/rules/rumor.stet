@@ -1,10 +1,10 @@
 // The rumor desk makes nothing up. It searches outward from the ship, and tells of what it finds.
-import ./address { Place }
+import ./address { Address, Place }
 import ./galaxy { Galaxy }
 import ./planet { Planet, planets_of }
 import ./route { Route }
 import ./search { Search }
-import ./star { Star }
+import ./star { star_at }
 import ./wonder { Wonder }
 
 // The desk asks after this many of the nearest systems, so the rarest worlds take some travel.
@@ -21,12 +21,13 @@ pub type Rumor {
 
 // Gives the nearest world of each kind, fewest jumps first. It leaves out the ship's own system,
 // and the worlds that have been named.
-pub fn gather_rumors(galaxy: Galaxy, ship: Star, named: [Place]) -> List<Rumor> {
+pub fn gather_rumors(galaxy: Galaxy, ship: Address, named: [Place]) -> List<Rumor> {
   claim every rumor in result {
-    identical(rumor.route.start(), ship) and not named.has(rumor.planet.place)
+    rumor.route.sets_out_from(galaxy, ship) and not named.has(rumor.planet.place)
   }
 
-  var search = Search(galaxy, ship), rumors = List<Rumor>()
+  start = star_at(galaxy, ship) else return []
+  var search = Search(galaxy, start), rumors = List<Rumor>()
   for _ in 0..systems_asked {
     stop = search.next() else break
     route = search.route_to(stop) else continue

@@ -1,6 +1,5 @@
-import ./address { Address }
 import ./square { Square, sector_depth }
-import ./star { star_at, stars_in }
+import ./star { stars_in }
 
 fn brightest(galaxy: Galaxy, column: Int) -> Star {
   star_at(galaxy, Address { column, row: 2048, number: 1 }) else panic("the sector has stars")
@@ -49,16 +48,39 @@ test "a long route joins its two stars by short jumps, and doesn't wander" {
   galaxy = Galaxy("quiet")
   column = each(2045, 2600, 2750)
   (from, to) = (brightest(galaxy, column), brightest(galaxy, column + 6))
-  route = plot_route(galaxy, from, to) else panic("the stars are thick here")
+  route = plot_route(galaxy, from.address, to.address) else panic("the stars are thick here")
   expect route.start() == from and route.end() == to
   straight = from.position().light_years_to(to.position())
   expect straight <= route.light_years() <= min(1.3 * straight, 5.0 * F64(route.jumps()))
 }
 
+test "a course is plotted to every star that's a few jumps away" {
+  galaxy = Galaxy(each("quiet", "ember"))
+  start = brightest(galaxy, each(2750, 3100, 3300))
+  reachable = fewest_jumps(surroundings(galaxy, start), start, 5)
+  expect reachable.size > 1
+  for address, jumps in reachable {
+    if jumps == 0 { continue }
+    expect plot_route(galaxy, start.address, address) is some(route) and route.jumps() >= jumps
+  }
+}
+
+test "a course is plotted up to 250 light years ahead, and no farther" {
+  galaxy = Galaxy("quiet")
+  from = brightest(galaxy, 2600)
+  ahead = surroundings(galaxy, brightest(galaxy, 2608))
+    .sorted_by(star => star.position().squared_distance(from.position()))
+  beyond = ahead.partition_point(
+    star => star.position().squared_distance(from.position()) <= 250_000 * 250_000
+  )
+  expect plot_route(galaxy, from.address, ahead[beyond - 1].address) is not none
+  expect plot_route(galaxy, from.address, ahead[beyond].address) is none
+}
+
 test "no route is plotted to the start, across the empty rim, or beyond the navigator's range" {
   galaxy = Galaxy("quiet")
   (from, to) = each((2600, 2600), (3750, 3752), (2600, 2610))
-  expect plot_route(galaxy, brightest(galaxy, from), brightest(galaxy, to)) is none
+  expect plot_route(galaxy, brightest(galaxy, from).address, brightest(galaxy, to).address) is none
 }
 
 test "a chain with a gap in it isn't a route" {

@@ -20,7 +20,7 @@ live named = logbook.discoveries.map(discovery => discovery.planet.place)
 
 // The desk searches only while it's open and the ship is still. Wonders that are new come first.
 pub live rumors: List<Rumor> = if @page == :rumors and ship.flight is none {
-  gather_rumors(target.galaxy, ship.star, @named)
+  gather_rumors(target.galaxy, ship.star.address, @named)
     .sorted_by(rumor => logbook.wonders_found.has(rumor.wonder))
 } else {
   []

@@ -22,7 +22,7 @@ pub var flight: Flight? = none
 
 // The way to the chosen star.
 pub live course: Route? = if @flight is none and target.star is some(goal) {
-  plot_route(target.galaxy, @star, goal)
+  plot_route(target.galaxy, @voyage.ship, goal.address)
 } else {
   none
 }
