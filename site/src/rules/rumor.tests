@@ -1,8 +1,5 @@
-import ./star { Star }
-
-fn brightest(galaxy: Galaxy, column: Int) -> Star {
-  star_at(galaxy, Address { column, row: 2048, number: 1 }) else panic("the sector has stars")
-}
+import ./helpers { brightest, fewest_jumps, surroundings }
+import ./star { star_at }
 
 test "each rumor can be followed, by its addresses alone, to a world that fits it" {
   galaxy = Galaxy(each("quiet", "amber"))
@@ -20,6 +17,41 @@ test "each rumor can be followed, by its addresses alone, to a world that fits i
 
     expect rumor.wonder.fits(here.nature().kind, planets_of(here)[rumor.planet.orbit])
   }
+}
+
+// Each wonder's fewest jumps from the ship, by looking at every planet that's `within` reach.
+fn nearest_wonders(galaxy: Galaxy, within: Map<Address, Int>, named: [Place]) -> Map<Wonder, Int> {
+  var nearest = Map<Wonder, Int>()
+  for address, jumps in within {
+    sun = star_at(galaxy, address) else panic("the model lists only stars")
+    for planet in planets_of(sun) {
+      if jumps == 0 or named.has(planet.place) { continue }
+      for wonder in Wonder.all.filter(kind => kind.fits(sun.nature().kind, planet)) {
+        nearest[wonder] = min(jumps, nearest.get(wonder) else jumps)
+      }
+    }
+  }
+
+  nearest
+}
+
+test "the desk offers the nearest world of each kind, as one after another is named" {
+  galaxy = Galaxy(each("quiet", "ember"))
+  ship = brightest(galaxy, each(2600, 2750, 2900, 3100))
+  var within = fewest_jumps(surroundings(galaxy, ship), ship, 6), named = List<Place>()
+
+  // The desk asks only some of the systems that tie with its last, so those are left out.
+  horizon = within.values().sorted().get(400) else 7
+  within.retain((_, jumps) => jumps < horizon)
+  for _ in 0..4 {
+    rumors =
+      gather_rumors(galaxy, ship.address, named).filter(rumor => rumor.route.jumps() < horizon)
+    expect Map.of(rumors, rumor => (rumor.wonder, rumor.route.jumps()))
+      == nearest_wonders(galaxy, within, named)
+    named += rumors.map(rumor => rumor.planet.place)
+  }
+
+  expect named.size > 0
 }
 
 test "a world that has been named is no longer a rumor" {

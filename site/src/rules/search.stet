@@ -148,6 +148,57 @@ pub fn Search.route_to(self, stop: Stop) -> Route? {
   Route.through(backward.reversed())
 }
 
+// Routes to the other stars that are fewest jumps from an address, nearest first.
+pub fn nearest_routes(galaxy: Galaxy, from: Address, most: Size) -> List<Route> {
+  claim every route in result {
+    route.sets_out_from(galaxy, from) and route.end().address != from
+  }
+
+  claim every later in 0..result.size {
+    every earlier in 0..later { result[earlier].end().address != result[later].end().address }
+  }
+
+  // It stops short only if there's nowhere else that any chain of jumps leads.
+  claim result.size <= most
+  claim if result.size < most {
+    every route: Route {
+      if route.sets_out_from(galaxy, from) and route.end().address != from {
+        any found in result { identical(found.end(), route.end()) }
+      }
+    }
+  }
+
+  start = star_at(galaxy, from) else return []
+  var search = Search(galaxy, start), routes = List<Route>()
+  while routes.size < most {
+    invariant identical(search.start, start) and identical(search.unreached.galaxy, galaxy)
+    invariant every route in routes { copies(search.given, route.end()) > 0 }
+    invariant every star in search.given {
+      identical(star, start) or any route in routes { identical(route.end(), star) }
+    }
+
+    stop = search.next() else {
+      prove every route: Route {
+        if route.sets_out_from(galaxy, from) { copies(search.given, route.end()) > 0 }
+      } by {
+        stays_among(galaxy, search.given, route, route.jumps())
+      }
+
+      prove every star: Star {
+        if copies(search.given, star) > 0 and star.address != from {
+          any route in routes { identical(route.end(), star) }
+        }
+      }
+
+      return routes
+    }
+
+    if search.route_to(stop) is some(route) { routes.push(route) }
+  }
+
+  routes
+}
+
 // Finds a short route, though not always the shortest.
 pub fn plot_route(galaxy: Galaxy, from: Address, to: Address) -> Route? {
   claim if result is some(route) {
@@ -210,4 +261,12 @@ proof fn is_the_only_stop_at_its_star(stops: [Stop], index: Int) {
   star = stops[index].star
   prove stops_at(stops, star)
     == stops_at(stops[..index], star) + 1 + stops_at(stops[index + 1..], star)
+}
+
+proof fn stays_among(galaxy: Galaxy, stars: [Star], route: Route, stop: Int) {
+  require is_cut_off(galaxy, stars) and copies(stars, route.stars[0]) > 0
+  require 0 <= stop < route.stars.size and every star in route.stars { star.is_in(galaxy) }
+  claim copies(stars, route.stars[stop]) > 0
+
+  if stop > 0 { stays_among(galaxy, stars, route, stop - 1) }
 }

@@ -1,0 +1,34 @@
+import ./address { Address }
+import ./galaxy { Galaxy }
+import ./square { Square, sector_depth }
+import ./star { Star, star_at, stars_in }
+
+pub fn brightest(galaxy: Galaxy, column: Int) -> Star {
+  star_at(galaxy, Address { column, row: 2048, number: 1 }) else panic("the sector has stars")
+}
+
+// All the stars of a star's sector and the eight around it.
+pub fn surroundings(galaxy: Galaxy, star: Star) -> List<Star> {
+  var stars = List<Star>()
+  for column in star.address.column - 1..=star.address.column + 1 {
+    for row in star.address.row - 1..=star.address.row + 1 {
+      stars += stars_in(galaxy.region(Square { depth: sector_depth, column, row }))
+    }
+  }
+
+  stars
+}
+
+// A slow model, which measures between every pair of stars.
+pub fn fewest_jumps(stars: [Star], start: Star, most: Int) -> Map<Address, Int> {
+  var found = Map<Address, Int>(), ring: List<Star> = [start]
+  for jumps in 0..=most {
+    for star in ring { found[star.address] = jumps }
+    ring = stars.filter(star => {
+      not found.has(star.address)
+        and ring.any(near => near.position().light_years_to(star.position()) <= 5.0)
+    })
+  }
+
+  found
+}
