@@ -7,8 +7,14 @@ import ./map/hud { Hud }
 import ./map/sky { Sky }
 import ./panel/desk { Desk }
 import ./panel/finder { Finder }
+import ./rules/voyage { Fleet }
+import ./state/ship
 
 const config = site.Config { base: "./" }
+
+// Only a new voyage moves the ship without a jump, and nothing begins one without asking.
+claim before ship.begin_voyage(_) { dialog.confirm returned true }
+claim never uses Fleet.begin_voyage except [ship.begin_voyage]
 
 view Page() {
   var is_finding = false

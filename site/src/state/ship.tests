@@ -50,6 +50,26 @@ test "when two tabs fly the ship at once, the one that jumps first keeps it" {
   expect ship_status(other) == ship_status(tab)
 }
 
+test "leaving for another galaxy ends the flight, and doesn't move the ship that's there" {
+  set_time_limit(2m)
+  other = open_still(address: "/?galaxy=amber&at=nede-lexe-1")
+  in_amber = ship_status(other)
+  other.close()
+  tab = set_out()
+  expect becomes_true(10s, () => tab.is_visible("Jump 2 of 4"))
+  for seed in ["amber", "quiet"] {
+    tab.click("Find a place")
+    tab.type("Address", "Nede Lexe 1")
+    tab.type("Seed", seed)
+    tab.click("Look there")
+    wait(2s)
+    expect not tab.is_visible("The flight is off, because another tab has moved the ship.")
+    expect (ship_status(tab) == in_amber) == (seed == "amber")
+  }
+
+  expect ship_status(tab)[1].starts_with("1 jump,")
+}
+
 test "a far star can't be flown to, but a new voyage can begin there" {
   set_time_limit(2m)
   tab = open_still(address: "/?at=tali-soje-5")
