@@ -25,6 +25,13 @@ pub data Discovery { entry: Entry, star: Star, planet: Planet, wonders: List<Won
 
 // The entries that are about one galaxy's planets, newest first.
 pub fn discoveries_in(galaxy: Galaxy, entries: [Entry]) -> List<Discovery> {
+  claim every found in result {
+    found.entry.seed == galaxy.seed
+      and found.star.is_in(galaxy)
+      and found.star.address == found.entry.star
+      and identical(planets_of(found.star).get(found.entry.orbit), some(found.planet))
+  }
+
   entries
     .filter(entry => entry.seed == galaxy.seed)
     .sorted_by(entry => -entry.named_at.ms())
