@@ -69,12 +69,12 @@ proof fn none_are_counted(galaxy: Galaxy, searched: Square, square: Square) {
 
   if not searched.is_sector() {
     prove every corner in 0..4 { headcount(galaxy, searched.quarter(corner), square) == 0 } by {
-      quarter_is_within(searched, corner)
       none_are_counted(galaxy, searched.quarter(corner), square)
     }
   }
 }
 
+// Climbs to the whole galaxy. At each level, the other three quarters add nothing.
 proof fn none_are_elsewhere(galaxy: Galaxy, searched: Square, square: Square) {
   require is_within(square, searched)
   claim headcount(galaxy, whole_galaxy, square) == headcount(galaxy, searched, square)

@@ -37,6 +37,7 @@ pub fn gather_rumors(galaxy: Galaxy, ship: Address, named: [Place]) -> List<Rumo
   var rumors = List<Rumor>()
   routes = nearest_routes(galaxy, ship, systems_asked)
   for done, route in routes {
+    // Rumors are only ever added, so a system that has been told of stays so.
     invariant every asked in routes[..done] { tells_of(rumors, asked.end(), named) }
 
     add_news(edit rumors, route, named)
@@ -85,6 +86,7 @@ fn add_news(edit rumors: List<Rumor>, route: Route, named: [Place]) {
     if named.has(planet.place) { continue }
     spec before = rumors
     for done, wonder in Wonder.all {
+      // No rumor is lost, so the inner planets stay covered.
       invariant every kind: Wonder { rumors_of(rumors, kind) >= rumors_of(before, kind) }
       invariant every kind in Wonder.all[..done] {
         if kind.fits(sun, planet) { rumors_of(rumors, kind) > 0 }

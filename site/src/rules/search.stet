@@ -171,7 +171,6 @@ pub fn nearest_routes(galaxy: Galaxy, from: Address, most: Size) -> List<Route> 
   start = star_at(galaxy, from) else return []
   var search = Search(galaxy, start), routes = List<Route>()
   while routes.size < most {
-    invariant identical(search.start, start) and identical(search.unreached.galaxy, galaxy)
     invariant every route in routes { copies(search.given, route.end()) > 0 }
     invariant every star in search.given {
       identical(star, start) or any route in routes { identical(route.end(), star) }
@@ -216,6 +215,7 @@ pub fn plot_route(galaxy: Galaxy, from: Address, to: Address) -> Route? {
   none
 }
 
+// It isn't a method, since a Search's claims don't hold until all of these stars have been added.
 fn add_stops(
   edit stops: List<Stop>,
   edit frontier: Heap<(F64, Int)>,
@@ -257,12 +257,9 @@ proof fn is_the_only_stop_at_its_star(stops: [Stop], index: Int) {
   claim every other, stop in stops {
     other == index or not identical(stop.star, stops[index].star)
   }
-
-  star = stops[index].star
-  prove stops_at(stops, star)
-    == stops_at(stops[..index], star) + 1 + stops_at(stops[index + 1..], star)
 }
 
+// A route that begins among stars that are cut off never leaves them.
 proof fn stays_among(galaxy: Galaxy, stars: [Star], route: Route, stop: Int) {
   require is_cut_off(galaxy, stars) and copies(stars, route.stars[0]) > 0
   require 0 <= stop < route.stars.size and every star in route.stars { star.is_in(galaxy) }

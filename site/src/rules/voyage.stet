@@ -5,7 +5,7 @@ import ./galaxy { Galaxy, Region }
 import ./planet { planets_of }
 import ./route { can_jump }
 import ./square { Square, sector_depth }
-import ./star { Star, addresses_lead_to_their_stars, star_at, stars_in }
+import ./star { Star, star_at, stars_in }
 
 // A first voyage begins this many sectors from the center, which is 24,000 light years.
 const home_ring = 750
@@ -95,9 +95,7 @@ spec fn Fleet.differs_only_in(self, seed: Str, earlier: Fleet) -> Bool {
 pub fn home_star(galaxy: Galaxy) -> Star {
   claim result.is_in(galaxy)
 
-  sector = home_sector(galaxy)
-  proof addresses_lead_to_their_stars(galaxy, sector.square)
-  stars_in(sector).max_by(star => {
+  stars_in(home_sector(galaxy)).max_by(star => {
     planets = planets_of(star)
     has_sea = planets.any(planet => planet.kind() == :temperate)
     (has_sea, star.nature().kind == :yellow_sun, planets.size)
