@@ -1,4 +1,4 @@
-import test_tabs { css, open_tab, wait }
+import test_tabs { BrowserTab, css, open_tab, wait }
 import ../helpers { heading, name_world, open_still }
 
 with test_tabs
@@ -59,4 +59,38 @@ test "a friend who opens a copied link finds the same world, and is told its nam
   expect heading(friend) == "Nede Lexe 73 f"
   expect friend.is_visible("The sender calls it “Salt & Rain”.")
   expect friend.texts(css("dd")) == tab.texts(css("dd"))
+}
+
+// Opens a world's entry for editing, and meanwhile saves a note for it in another tab.
+fn edit_while_another_tab_adds_a_note(field: Str, text: Str) -> BrowserTab {
+  tab = open_still(address: "/?at=nede-lexe-73-f")
+  name_world(tab, "Haven")
+  tab.click("Edit")
+  tab.type(field, text)
+  other = open_still(address: "/?at=nede-lexe-73-f")
+  other.click("Edit")
+  other.type("Note", "Bring a coat.")
+  other.click("Save to logbook")
+  wait(100ms)
+  tab
+}
+
+test "renaming a world keeps a note that another tab has just saved" {
+  set_time_limit(2m)
+  tab = edit_while_another_tab_adds_a_note("Name", "Harbor")
+  expect tab.value("Note") == "Bring a coat."
+
+  // The first press points out the change.
+  for _ in 0..2 { tab.click("Save to logbook") }
+  expect heading(tab) == "Harbor" and tab.texts(css(".note")) == ["Bring a coat."]
+}
+
+test "a note isn't saved over another tab's without showing that one first" {
+  set_time_limit(2m)
+  tab = edit_while_another_tab_adds_a_note("Note", "Bring a hat.")
+  tab.click("Save to logbook")
+  expect tab.has_text(css(".page"), "Bring a coat.") and tab.value("Note") == "Bring a hat."
+  tab.click("Keep mine")
+  tab.click("Save to logbook")
+  expect tab.texts(css(".note")) == ["Bring a hat."]
 }
