@@ -1,4 +1,7 @@
 // A planet's place in the logbook: a form to name it, or what has been written about it.
+import calls
+import editing { Draft }
+import form_state
 import unicode
 import ../rules/entry { Entry, longest_name, read_name }
 import ../rules/planet { Planet }
@@ -28,27 +31,32 @@ pub view Naming(planet: Planet, is_ship_here: Bool) {
   }
 }
 
-view EntryForm(planet: Planet, entry: Entry?, on.done) {
-  var name: Text = entry?.name else ""
-  var note: Text = entry?.note else ""
+data Words { name: Text, note: Text }
 
-  fn save() {
-    logbook.write(planet, read_name(@name) else return, unicode.trim(@note))
+view EntryForm(planet: Planet, entry: Entry?, on.done) {
+  var draft = Draft.of(Words { name: entry?.name else "", note: entry?.note else "" })
+
+  // Taking an Edit makes the form ask before it saves over what another tab has written.
+  fn save(change: calls.Edit<Words>) {
+    words = form_state.typed(change)
+    logbook.write(planet, read_name(words.name) else return, unicode.trim(words.note))
     on.done()
   }
 
-  <form on.submit={save()}>
+  <form edits={edit @draft} key={planet.key} on.submit={save(form)}>
     <input
       aria-label="Name"
       placeholder="Name this world"
       autocomplete="off"
       autofocus={entry is not none}
       maxlength={longest_name}
-      value={edit @name}
+      value={edit @draft.name}
     />
-    <input aria-label="Note" placeholder="Add a note, if you like" value={edit @note}/>
+    <input aria-label="Note" placeholder="Add a note, if you like" value={edit @draft.note}/>
     <div class="row">
-      <button class="primary" disabled={read_name(@name) is none}>"Save to logbook"</button>
+      <button class="primary" disabled={read_name(@draft.name.text()) is none}>
+        "Save to logbook"
+      </button>
       if entry is not none {
         <button type="button" on.click={on.done()}>"Cancel"</button>
       }
