@@ -94,3 +94,53 @@ test "a note isn't saved over another tab's without showing that one first" {
   tab.click("Save to logbook")
   expect tab.texts(css(".note")) == ["Bring a hat."]
 }
+
+type Detour = logbook | galaxy | system | reload | closed_tab | ship_flown_from_another_tab
+
+// Takes the form off the screen, and returns a tab that has come back to it.
+fn take_detour(tab: BrowserTab, detour: Detour) -> BrowserTab {
+  match detour {
+    :logbook => for button in ["Logbook", "Telescope"] { tab.click(button) }
+    :galaxy => for button in ["Galaxy", "Planet"] { tab.click(button) }
+    :system => {
+      tab.click("System")
+      tab.back()
+    }
+    :reload => tab.reload()
+    :closed_tab => {
+      address = tab.address()
+      tab.close()
+      return open_still(address)
+    }
+    :ship_flown_from_another_tab => {
+      open_still(address: "/?at=nede-lexe-333").click("Fly here: 1 jump, 4.8 light years")
+      tab.click("Fly here: 1 jump, 4.8 light years")
+    }
+  }
+
+  wait(100ms)
+  tab
+}
+
+test "words that haven't been saved are still there after a detour" {
+  set_time_limit(2m)
+  detour = each(Detour.all)
+  first = open_still(address: "/?at=nede-lexe-73-f")
+  first.type("Name", "Hav")
+  first.type("Note", "Bring a")
+  tab = take_detour(first, detour)
+  expect (tab.value("Name"), tab.value("Note")) == ("Hav", "Bring a")
+}
+
+test "an unfinished change to an entry is still open after a detour, until it's saved" {
+  set_time_limit(2m)
+  detour = each(Detour.logbook, Detour.reload)
+  tab = open_still(address: "/?at=nede-lexe-73-f")
+  name_world(tab, "Haven")
+  tab.click("Edit")
+  tab.type("Note", "Bring a")
+  expect take_detour(tab, detour).value("Note") == "Bring a"
+  tab.click("Save to logbook")
+  wait(100ms)
+  expect take_detour(tab, detour).texts(css(".note")) == ["Bring a"]
+}
