@@ -91,6 +91,10 @@ body { margin: 0; background: var(--space); }
 .lines { display: grid; flex: 1; min-width: 0; overflow-wrap: anywhere; }
 .lines strong { font-weight: 500; }
 
+/* What a form says about words that haven't been saved. */
+.draft { color: var(--muted-foreground); font-size: 0.85rem; }
+.draft button { margin: 4px 6px 4px 0; }
+
 .title { display: flex; align-items: start; }
 .title hgroup { flex: 1; min-width: 0; }
 

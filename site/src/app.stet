@@ -10,7 +10,7 @@ import ./panel/finder { Finder }
 import ./rules/voyage { Fleet }
 import ./state/ship
 
-const config = site.Config { base: "./" }
+const config = site.Config { base: "./", keep_visitors_drafts: true }
 
 // Only a new voyage moves the ship without a jump, and nothing begins one without asking.
 claim before ship.begin_voyage(_) { dialog.confirm returned true }

@@ -1,15 +1,17 @@
 // A planet's place in the logbook: a form to name it, or what has been written about it.
 import calls
+import drafts
 import editing { Draft }
 import form_state
 import unicode
-import ../rules/entry { Entry, longest_name, read_name }
+import ../rules/entry { Entry, key_for, longest_name, read_name }
 import ../rules/planet { Planet }
 import ../state/logbook
+import ../state/target
 
 // Only a world that the ship is at can be named, but its entry can be changed from anywhere.
 pub view Naming(planet: Planet, is_ship_here: Bool) {
-  var is_editing = false
+  var is_editing = drafts.exists(draft_name(planet))
 
   if logbook.entry_for(planet.place) is some(entry) {
     if @is_editing {
@@ -31,6 +33,9 @@ pub view Naming(planet: Planet, is_ship_here: Bool) {
   }
 }
 
+// Each world keeps its own unsaved words.
+fn draft_name(planet: Planet) -> Text { key_for(target.seed, planet.place) }
+
 data Words { name: Text, note: Text }
 
 view EntryForm(planet: Planet, entry: Entry?, on.done) {
@@ -39,11 +44,19 @@ view EntryForm(planet: Planet, entry: Entry?, on.done) {
   // Taking an Edit makes the form ask before it saves over what another tab has written.
   fn save(change: calls.Edit<Words>) {
     words = form_state.typed(change)
-    logbook.write(planet, read_name(words.name) else return, unicode.trim(words.note))
-    on.done()
+    name = read_name(words.name) else panic("Save is disabled until there's a name")
+    logbook.write(planet, name, unicode.trim(words.note))
   }
 
-  <form edits={edit @draft} key={planet.key} on.submit={save(form)}>
+  <form
+    edits={edit @draft}
+    key={planet.key}
+    on.submit={
+      save(form)
+      form.reset()
+      on.done()
+    }
+  >
     <input
       aria-label="Name"
       placeholder="Name this world"
@@ -53,12 +66,21 @@ view EntryForm(planet: Planet, entry: Entry?, on.done) {
       value={edit @draft.name}
     />
     <input aria-label="Note" placeholder="Add a note, if you like" value={edit @draft.note}/>
+    <drafts.Autosave name={draft_name(planet)}/>
     <div class="row">
       <button class="primary" disabled={read_name(@draft.name.text()) is none}>
         "Save to logbook"
       </button>
       if entry is not none {
-        <button type="button" on.click={on.done()}>"Cancel"</button>
+        <button
+          type="button"
+          on.click={
+            form.reset()
+            on.done()
+          }
+        >
+          "Cancel"
+        </button>
       }
     </div>
   </form>

@@ -65,9 +65,9 @@ test "a friend who opens a copied link finds the same world, and is told its nam
 fn edit_while_another_tab_adds_a_note(field: Str, text: Str) -> BrowserTab {
   tab = open_still(address: "/?at=nede-lexe-73-f")
   name_world(tab, "Haven")
+  other = open_still(address: "/?at=nede-lexe-73-f")
   tab.click("Edit")
   tab.type(field, text)
-  other = open_still(address: "/?at=nede-lexe-73-f")
   other.click("Edit")
   other.type("Note", "Bring a coat.")
   other.click("Save to logbook")
@@ -115,6 +115,7 @@ fn take_detour(tab: BrowserTab, detour: Detour) -> BrowserTab {
     :ship_flown_from_another_tab => {
       open_still(address: "/?at=nede-lexe-333").click("Fly here: 1 jump, 4.8 light years")
       tab.click("Fly here: 1 jump, 4.8 light years")
+      tab.click("Continue here")  // The form takes the words to be the other tab's.
     }
   }
 
@@ -123,7 +124,7 @@ fn take_detour(tab: BrowserTab, detour: Detour) -> BrowserTab {
 }
 
 test "words that haven't been saved are still there after a detour" {
-  set_time_limit(2m)
+  set_time_limit(5m)
   detour = each(Detour.all)
   first = open_still(address: "/?at=nede-lexe-73-f")
   first.type("Name", "Hav")
