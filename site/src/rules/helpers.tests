@@ -1,7 +1,9 @@
-import ./address { Address }
+import ./address { Address, Place }
 import ./galaxy { Galaxy }
 import ./square { Square, sector_depth }
 import ./star { Star, star_at, stars_in }
+
+pub fn address_of(name: Str) -> Address { Place.read(name)?.star else panic("it's an address") }
 
 pub fn brightest(galaxy: Galaxy, column: Int) -> Star {
   star_at(galaxy, Address { column, row: 2048, number: 1 }) else panic("the sector has stars")

@@ -1,4 +1,4 @@
-import ./helpers { brightest, fewest_jumps, surroundings }
+import ./helpers { address_of, brightest, fewest_jumps, surroundings }
 
 test "the search reaches each star once, by its fewest jumps" {
   galaxy = Galaxy("quiet")
@@ -55,4 +55,9 @@ test "no route is plotted to the start, across the empty rim, or beyond the navi
 test "a chain with a gap in it isn't a route" {
   galaxy = Galaxy("quiet")
   expect Route.through([brightest(galaxy, 2600), brightest(galaxy, 2602)]) is none
+}
+
+test "a course is plotted to a near star that can only be reached the long way round" {
+  route = plot_route(Galaxy("quiet"), address_of("Wada Saqa 1"), address_of("Vofo Toni 33"))
+  expect route is not none
 }
