@@ -25,7 +25,10 @@ pub fn draw_marks(pen: Pen, camera: Camera, opacity: F64) {
     for rumor in desk.rumors { draw_rumor(pen, camera, rumor) }
   }
 
-  if (ship.flight?.route else ship.course) is some(route) { draw_route(pen, camera, route) }
+  if (ship.flight?.route else ship.course?.route()) is some(route) {
+    draw_route(pen, camera, route)
+  }
+
   if pointer.hovered_star is some(star) { draw_ring(pen, camera, star, "#9aa1bc") }
   if target.star is some(star) { draw_ring(pen, camera, star, "#ffffff") }
   if ship.flight is some(flight) {

@@ -15,7 +15,7 @@ pub view Helm(star: Star, goal: Place) {
     <p class="status">"Your ship is under way."</p>
   } else if ship.is_at(star) {
     <p class="status success">"Your ship is here."</p>
-  } else if ship.course is some(route) {
+  } else if ship.course is some(:plotted(route)) {
     <button class="primary" on.click={ship.fly(route, goal)}>
       <Icon name={icons.rocket}/>
       "Fly here: {trip(route)}"
@@ -23,7 +23,7 @@ pub view Helm(star: Star, goal: Place) {
   } else {
     <p class="muted far">
       "Your ship is {rounded(@distance)} light years away, "
-      if @distance > F64(plotting_light_years) {
+      if ship.course is some(:too_far) {
         "and can plot a course only {plotting_light_years} ahead."
       } else {
         "and found no way here in jumps of {jump_light_years}."

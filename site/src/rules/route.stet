@@ -46,6 +46,10 @@ pub spec fn Route.sets_out_from(self, galaxy: Galaxy, address: Address) -> Bool 
   @stars[0].address == address and every star in @stars { star.is_in(galaxy) }
 }
 
+pub spec fn Route.joins(self, galaxy: Galaxy, from: Address, to: Address) -> Bool {
+  @sets_out_from(galaxy, from) and @end().address == to
+}
+
 pub fn Route.light_years(self) -> F64 {
   var total = 0.0
   for stop in 1..@stars.size {

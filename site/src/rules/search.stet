@@ -3,11 +3,12 @@ import ./address { Address }
 import ./chart { Chart, copies }
 import ./galaxy { Galaxy }
 import ./route { Route, can_jump, jump_light_years }
-import ./square { Point }
+import ./square { Point, units_per_light_year }
 import ./star { Star, star_at }
 
 // The navigator doesn't try to plot a course that's longer than this, as the crow flies.
 pub const plotting_light_years = 250
+const plotting_range = plotting_light_years * units_per_light_year
 
 // Nor does it look out from more stars than this, since the goal may be cut off.
 const plotting_effort = 3_000
@@ -198,21 +199,38 @@ pub fn nearest_routes(galaxy: Galaxy, from: Address, most: Size) -> List<Route> 
   routes
 }
 
+pub type Course = plotted(Route) | already_there | too_far | no_way
+
+pub fn Course.route(self) -> Route? {
+  if self is :plotted(route) { route } else { none }
+}
+
 // Finds a short route, though not always the shortest.
-pub fn plot_route(galaxy: Galaxy, from: Address, to: Address) -> Route? {
-  claim if result is some(route) {
-    route.sets_out_from(galaxy, from) and route.end().address == to
+pub fn plot_course(galaxy: Galaxy, from: Address, to: Address) -> Course {
+  claim match result {
+    :plotted(route) => route.joins(galaxy, from, to)
+    :already_there => from == to
+    :too_far => star_at(galaxy, from) is some(here)
+      and star_at(galaxy, to) is some(there)
+      and here.position().squared_distance(there.position()) > 250_000 * 250_000
+    :no_way => every route: Route { not route.joins(galaxy, from, to) }
   }
 
-  (start, goal) = (try star_at(galaxy, from), try star_at(galaxy, to))
-  if start.position().light_years_to(goal.position()) > F64(plotting_light_years) { return none }
+  (some(start), some(goal)) = (star_at(galaxy, from), star_at(galaxy, to)) else return :no_way
+  if from == to { return :already_there }
+  if start.position().squared_distance(goal.position()) > plotting_range * plotting_range {
+    return :too_far
+  }
+
   var search = Search(galaxy, start, goal: goal.position())
   for _ in 0..plotting_effort {
-    stop = try search.next()
-    if stop.star.address == to { return search.route_to(stop) }
+    stop = search.next() else return :no_way
+    if stop.star.address == to {
+      return :plotted(search.route_to(stop) else panic("the goal isn't the start"))
+    }
   }
 
-  none
+  :no_way
 }
 
 // It isn't a method, since a Search's claims don't hold until all of these stars have been added.

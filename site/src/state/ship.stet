@@ -3,7 +3,7 @@ import storage
 import widgets/toasts
 import ../rules/address { Place }
 import ../rules/route { Route }
-import ../rules/search { plot_route }
+import ../rules/search { Course, plot_course }
 import ../rules/star { Star, star_at }
 import ../rules/voyage { Fleet }
 import ./animation { animate }
@@ -21,8 +21,8 @@ pub live star = star_at(target.galaxy, @voyage.ship) else panic("a voyage's star
 pub var flight: Flight? = none
 
 // The way to the chosen star.
-pub live course: Route? = if @flight is none and target.star is some(goal) {
-  plot_route(target.galaxy, @voyage.ship, goal.address)
+pub live course: Course? = if @flight is none and target.star is some(goal) {
+  plot_course(target.galaxy, @voyage.ship, goal.address)
 } else {
   none
 }
