@@ -25,8 +25,10 @@ pub view Helm(star: Star, goal: Place) {
       "Your ship is {rounded(@distance)} light years away, "
       if ship.course is some(:too_far) {
         "and can plot a course only {plotting_light_years} ahead."
+      } else if ship.course is some(:no_way) {
+        "and there's no way here in jumps of {jump_light_years}."
       } else {
-        "and found no way here in jumps of {jump_light_years}."
+        "and gave up looking for a course. There may be a very long way round."
       }
     </p>
     <button on.click={await begin_voyage(star)}>"Begin a new voyage here"</button>

@@ -41,6 +41,8 @@ pub fn Route.start(self) -> Star { @stars[0] }
 pub fn Route.end(self) -> Star { @stars[@stars.size - 1] }
 pub fn Route.jumps(self) -> Int { @stars.size - 1 }
 
+pub fn Route.reversed(self) -> Route { Route { stars: @stars.reversed() } }
+
 // The route begins at that address, and all of its stars are that galaxy's own.
 pub spec fn Route.sets_out_from(self, galaxy: Galaxy, address: Address) -> Bool {
   @stars[0].address == address and every star in @stars { star.is_in(galaxy) }

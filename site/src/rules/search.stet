@@ -10,8 +10,9 @@ import ./star { Star, star_at }
 pub const plotting_light_years = 250
 const plotting_range = plotting_light_years * units_per_light_year
 
-// Nor does it look out from more stars than this, since the goal may be cut off.
-const plotting_effort = 3_000
+// Nor does it try more stars than this from each end. Where the stars are barely joined, an answer
+// can take a million of them, and the page would freeze.
+const plotting_effort = 20_000
 
 pub data Stop { star: Star, jumps: Int, came_from: Int? }
 
@@ -199,7 +200,7 @@ pub fn nearest_routes(galaxy: Galaxy, from: Address, most: Size) -> List<Route> 
   routes
 }
 
-pub type Course = plotted(Route) | already_there | too_far | no_way
+pub type Course = plotted(Route) | already_there | too_far | no_way | gave_up
 
 pub fn Course.route(self) -> Route? {
   if self is :plotted(route) { route } else { none }
@@ -214,6 +215,7 @@ pub fn plot_course(galaxy: Galaxy, from: Address, to: Address) -> Course {
       and star_at(galaxy, to) is some(there)
       and here.position().squared_distance(there.position()) > 250_000 * 250_000
     :no_way => every route: Route { not route.joins(galaxy, from, to) }
+    :gave_up => true
   }
 
   (some(start), some(goal)) = (star_at(galaxy, from), star_at(galaxy, to)) else return :no_way
@@ -222,15 +224,41 @@ pub fn plot_course(galaxy: Galaxy, from: Address, to: Address) -> Course {
     return :too_far
   }
 
+  outward = seek(galaxy, start, goal)
+  if outward is not :gave_up { return outward }
+
+  // The goal may be in a pocket, which is much sooner searched from the inside.
+  homeward = seek(galaxy, goal, start)
+  if homeward is :plotted(route) { :plotted(route.reversed()) } else { homeward }
+}
+
+fn seek(galaxy: Galaxy, start: Star, goal: Star) -> Course {
+  proved require start.is_in(galaxy) and goal.is_in(galaxy) and start.address != goal.address
+  claim match result {
+    :plotted(route) => route.joins(galaxy, start.address, goal.address)
+    :no_way => every route: Route {
+      not route.joins(galaxy, start.address, goal.address)
+        and not route.joins(galaxy, goal.address, start.address)
+    }
+    else => result is :gave_up
+  }
+
   var search = Search(galaxy, start, goal: goal.position())
   for _ in 0..plotting_effort {
-    stop = search.next() else return :no_way
-    if stop.star.address == to {
+    invariant copies(search.given, goal) == 0
+
+    stop = search.next() else {
+      proof no_route_crosses(galaxy, search.given, start, goal)
+      proof no_route_crosses(galaxy, search.given, goal, start)
+      return :no_way
+    }
+
+    if stop.star.address == goal.address {
       return :plotted(search.route_to(stop) else panic("the goal isn't the start"))
     }
   }
 
-  :no_way
+  :gave_up
 }
 
 // It isn't a method, since a Search's claims don't hold until all of these stars have been added.
@@ -277,11 +305,23 @@ proof fn is_the_only_stop_at_its_star(stops: [Stop], index: Int) {
   }
 }
 
-// A route that begins among stars that are cut off never leaves them.
+// A route never leaves stars that are cut off, or enters them.
 proof fn stays_among(galaxy: Galaxy, stars: [Star], route: Route, stop: Int) {
-  require is_cut_off(galaxy, stars) and copies(stars, route.stars[0]) > 0
+  require is_cut_off(galaxy, stars)
   require 0 <= stop < route.stars.size and every star in route.stars { star.is_in(galaxy) }
-  claim copies(stars, route.stars[stop]) > 0
+  claim (copies(stars, route.stars[stop]) > 0) == (copies(stars, route.stars[0]) > 0)
 
   if stop > 0 { stays_among(galaxy, stars, route, stop - 1) }
+}
+
+proof fn no_route_crosses(galaxy: Galaxy, stars: [Star], from: Star, to: Star) {
+  require is_cut_off(galaxy, stars) and from.is_in(galaxy) and to.is_in(galaxy)
+  require (copies(stars, from) > 0) != (copies(stars, to) > 0)
+  claim every route: Route { not route.joins(galaxy, from.address, to.address) }
+
+  prove every route: Route { not route.joins(galaxy, from.address, to.address) } by {
+    if route.joins(galaxy, from.address, to.address) {
+      stays_among(galaxy, stars, route, route.jumps())
+    }
+  }
 }

@@ -78,3 +78,15 @@ test "where the stars are barely joined, a course is plotted to each that a slow
     expect plot_course(galaxy, start.address, star.address) is :plotted(_)
   }
 }
+
+test "a star in a pocket is known to be cut off, though the ship could fly on for ever" {
+  galaxy = Galaxy("quiet")
+  start = brightest(galaxy, 3180)
+  alone =
+    surroundings(galaxy, start).filter(star => nearest_routes(galaxy, star.address, 50).size < 50)
+  expect alone.size > 0 and nearest_routes(galaxy, start.address, 50).size == 50
+  for star in alone {
+    expect plot_course(galaxy, start.address, star.address) is :no_way
+    expect plot_course(galaxy, star.address, start.address) is :no_way
+  }
+}

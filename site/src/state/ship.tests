@@ -85,3 +85,18 @@ test "a far star can't be flown to, but a new voyage can begin there" {
   tab.store(:local, "fleet", saved_text.replace(`"number":5`, `"number":99999`))
   expect ship_status(tab) == at_home
 }
+
+test "the helm says that there's no way only if there's none, and otherwise that it gave up" {
+  set_time_limit(2m)
+
+  // The second pair is joined, but it takes a search of 800,000 stars to find out how.
+  (from, to, why) = each(
+    ("rimo-losi-1", "rimo-foxo-2", "and there's no way here in jumps of 5."),
+    ("tawe-saxa-1", "tawa-toqe-2", "and gave up looking for a course."),
+  )
+  tab = open_still(address: "/?at={from}")
+  tab.click("Begin a new voyage here")
+  tab.click("Begin")
+  tab.visit("/?at={to}")
+  expect tab.has_text(css(".far"), why)
+}
