@@ -44,3 +44,25 @@ test "a greenhouse world that's half under cloud isn't painted as overcast" {
   planet = planet_at("Nede Lexe 101 b")
   expect planet.climate.cloud == 52 and 43 <= changed_by(planet, 100) <= 53
 }
+
+test "every kind of world with a ground is painted with its stated cloud, to within five points" {
+  set_time_limit(2m)
+  core = Galaxy("quiet").region(Address { column: 2048, row: 2048, number: 1 }.sector())
+
+  // Cloud can't be told from snow, so worlds with ice are left to the terrain's test.
+  worlds = stars_in(core)
+    .flat_map(star => planets_of(star))
+    .filter(planet => planet.climate.surface?.ice == 0)
+  samples = Map.of(worlds, planet => ((planet.kind(), planet.climate.cloud / 5), planet))
+  expect Set.of(samples.values().map(planet => planet.kind())).size == 6
+  for _, planet in samples {
+    // With no cloud, a greenhouse world would be of another kind.
+    painted = if planet.kind() == :greenhouse {
+      100 - changed_by(planet, 100)
+    } else {
+      changed_by(planet, 0)
+    }
+
+    expect (painted - planet.climate.cloud).abs() <= 5
+  }
+}
