@@ -5,7 +5,7 @@ import ../rules/dice { Dice, mix }
 import ../rules/planet { Planet }
 import ./color { Bitmap, Color, hex }
 import ./palette { Palette }
-import ./terrain { Spot, Terrain, damp_at, height_at }
+import ./terrain { Ground, Spot, Terrain, damp_at, height_at }
 
 const shallows = hex(0x2a93b0)
 const old_ice = hex(0x9dbfd8)
@@ -30,8 +30,8 @@ pub fn paint_surface(planet: Planet, rows: u16) -> Bitmap {
 
       color = match kind {
         :hot_giant | :gas_giant | :ice_giant => banded(planet, palette, spot)
-        :greenhouse => palette.dark.toward(palette.light, ramp(damp_at(planet, spot), 0.15, 0.7))
-        :lava => molten(planet, palette, spot)
+        :greenhouse => steaming(planet, palette, terrain, spot)
+        :lava => molten(planet, palette, terrain, spot)
         :rock | :frozen if is_airless =>
           rocky(planet, palette, terrain, spot).times(cratering(planet, spot))
         else => rocky(planet, palette, terrain, spot)
@@ -59,7 +59,17 @@ fn rocky(planet: Planet, palette: Palette, terrain: Terrain, spot: Spot) -> Colo
   sea
     .toward(land, ramp(here.land, -0.002, 0.002))
     .toward(ice, ramp(here.ice, -0.006, 0.006))
-    .toward(cloud_white, 0.92 * ramp(here.cloud, -0.02, 0.17))
+    .toward(cloud_white, veiling(here))
+}
+
+// How much of the ground's color the clouds hide.
+fn veiling(here: Ground) -> F64 { 0.92 * ramp(here.cloud, -0.02, 0.17) }
+
+// These clouds are too thick to see through, so the dim ground shows only in their gaps.
+fn steaming(planet: Planet, palette: Palette, terrain: Terrain, spot: Spot) -> Color {
+  height = height_at(planet, spot)
+  steam = palette.dark.toward(palette.light, ramp(damp_at(planet, spot), 0.15, 0.7))
+  palette.dark.times(height).toward(steam, ramp(terrain.at(spot, height).cloud, -0.1, 0.01))
 }
 
 // How much lighter or darker craters make a spot. Space is cut into cubes of three sizes, each with
@@ -82,7 +92,7 @@ fn cratering(planet: Planet, spot: Spot) -> F64 {
   shade
 }
 
-fn molten(planet: Planet, palette: Palette, spot: Spot) -> Color {
+fn molten(planet: Planet, palette: Palette, terrain: Terrain, spot: Spot) -> Color {
   grain = spot.noise(planet, 3, 3.5, 6)
   height = height_at(planet, spot)
   heat = max(0.8 * ramp((grain - 0.5).abs(), 0.03, 0.0), ramp(height, 0.42, 0.28))
@@ -90,6 +100,7 @@ fn molten(planet: Planet, palette: Palette, spot: Spot) -> Color {
     .toward(palette.light, ramp(height, 0.4, 0.7))
     .toward(cooling_lava, ramp(heat, 0.0, 0.6))
     .toward(fresh_lava, ramp(heat, 0.55, 1.1))
+    .toward(cloud_white, veiling(terrain.at(spot, height)))
 }
 
 fn banded(planet: Planet, palette: Palette, spot: Spot) -> Color {
