@@ -1,4 +1,4 @@
-import test_tabs { css, wait }
+import test_tabs { BrowserTab, TestColor, css, wait }
 import ../helpers { click_sky, heading, open_still, sky, star_named }
 import ./orrery { bodies_of }
 
@@ -36,4 +36,29 @@ test "a pinch zooms and isn't taken for a tap, and the keys zoom too" {
   expect tab.has_text(css(".page"), "A region 65,536 light years across")
   tab.press_in(sky(), "0")
   expect heading(tab) == "1,000,000,000 stars"
+}
+
+fn colors_across(tab: BrowserTab) -> List<TestColor> {
+  [120.0, 260.0, 400.0].map(x => tab.color_at(sky(), x, 200.0))
+}
+
+test "a held key moves the map while it's down, and no farther once it's let go" {
+  set_time_limit(2m)
+  (control, key) = (sky(), "right")
+  tab = open_still()
+  tab.set_reduced_motion(false)
+  tab.set_frame_rate(20)
+  at_first = colors_across(tab)
+  tab.focus(control)
+  tab.key_down(key)
+  for _ in 0..3 {
+    wait(33ms)
+    tab.key_repeat(key)
+  }
+
+  wait(100ms)
+  while_held = colors_across(tab)
+  tab.key_up(key)
+  wait(1s)
+  expect while_held != at_first and colors_across(tab) == while_held
 }
