@@ -44,12 +44,12 @@ fn colors_across(tab: BrowserTab) -> List<TestColor> {
 
 test "a held key moves the map while it's down, and no farther once it's let go" {
   set_time_limit(2m)
-  (control, key) = (sky(), "right")
+  key = each("right", "up", "=", "-")
   tab = open_still()
   tab.set_reduced_motion(false)
   tab.set_frame_rate(20)
   at_first = colors_across(tab)
-  tab.focus(control)
+  tab.focus(sky())
   tab.key_down(key)
   for _ in 0..3 {
     wait(33ms)
