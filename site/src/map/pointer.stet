@@ -35,6 +35,9 @@ pub fn tap(pixel: Pixel) {
 pub fn press(event: KeyEvent) {
   motion = gestures.key(event, telescope.camera.width, telescope.camera.height) else return
   event.prevent_default()
+
+  // A held key repeats too soon for a glide to get going, so its steps are taken at once.
+  if event.repeat and motion.scale != 0.0 { return telescope.steer(motion) }
   if motion.scale == 1.0 { telescope.nudge(motion) } else { telescope.zoom(motion.scale) }
 }
 
