@@ -19,3 +19,11 @@ test "the quarters that are shown add up to their region, from the galaxy down t
   expect tab.has_text(css(".page"), "Sector Tali Soje · 32 light years across")
   expect number_in(heading(tab)) == count
 }
+
+test "a quarter leads to its own count, and not to a star that was chosen earlier" {
+  set_time_limit(2m)
+  tab = open_still(address: "/?at=nede-lexe-73")
+  tab.click("Galaxy")
+  for _ in 0..9 { tab.click(css(".quarters small", text: "Northeast")) }
+  expect tab.has_text(css(".page"), "A region 256 light years across")
+}
