@@ -4,8 +4,11 @@ import ../helpers { heading, number_in, open_still }
 with test_tabs
 
 test "the quarters that are shown add up to their region, from the galaxy down to a sector" {
-  set_time_limit(2m)
-  tab = open_still()
+  set_time_limit(5m)
+
+  // Nothing that was chosen earlier gets in the way, whether it's far off or in that very sector.
+  tab = open_still(each("/", "/?at=nede-lexe-73", "/?at=tali-soje-5-b"))
+  tab.click("Galaxy")
   var count = 1_000_000_000
   for corner in [3, 0, 1, 2, 3, 0, 1, 2, 3, 0, 1, 2] {
     expect number_in(heading(tab)) == count
@@ -18,12 +21,4 @@ test "the quarters that are shown add up to their region, from the galaxy down t
   // In octal, those corners lead to column 5252 and row 4631.
   expect tab.has_text(css(".page"), "Sector Tali Soje · 32 light years across")
   expect number_in(heading(tab)) == count
-}
-
-test "a quarter leads to its own count, and not to a star that was chosen earlier" {
-  set_time_limit(2m)
-  tab = open_still(address: "/?at=nede-lexe-73")
-  tab.click("Galaxy")
-  for _ in 0..9 { tab.click(css(".quarters small", text: "Northeast")) }
-  expect tab.has_text(css(".page"), "A region 256 light years across")
 }
