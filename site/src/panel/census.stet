@@ -32,7 +32,7 @@ pub view Census(region: Region) {
   if not @square.is_sector() {
     <div class="quarters">
       for corner, quarter in target.galaxy.quarters(region) key corner {
-        <button class="plain tile" on.click={telescope.glide_to(Shot.framing(quarter.square))}>
+        <button class="plain tile" on.click={look_into(quarter)}>
           <small>{corner_names[corner]}</small>
           <span class="count">{quarter.star_count.with_commas()}</span>
         </button>
@@ -53,6 +53,12 @@ pub view Census(region: Region) {
       }
     </div>
   }
+}
+
+// A chosen star is let go, or its card would take the place of the counts on the way down.
+fn look_into(region: Region) {
+  target.choose(none)
+  telescope.glide_to(Shot.framing(region.square))
 }
 
 view Welcome() {
