@@ -7,10 +7,13 @@ import ./map/hud { Hud }
 import ./map/sky { Sky }
 import ./panel/desk { Desk }
 import ./panel/finder { Finder }
+import ./panel/sharing { BrowserCopier, Copier }
 import ./rules/voyage { Fleet }
 import ./state/ship
 
 const config = site.Config { base: "./", keep_visitors_drafts: true }
+
+with Copier = BrowserCopier {}
 
 // Only a new voyage moves the ship without a jump, and nothing begins one without asking.
 claim before ship.begin_voyage(_) { dialog.confirm returned true }

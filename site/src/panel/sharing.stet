@@ -5,6 +5,19 @@ import ../rules/address { Place }
 import ../state/logbook
 import ../state/target
 
+// A test's browser never refuses to copy, so the clipboard is behind a port.
+pub port Copier {
+  write(text: Str) within forever -> copied | refused
+}
+
+pub data BrowserCopier {}
+
+pub BrowserCopier is Copier {
+  fn write(self, text: Str) -> Copier.write {
+    if await Clipboard.write(text) { :copied } else { :refused }
+  }
+}
+
 pub view ShareButton(place: Place) {
   <button
     class="ghost icon"
@@ -23,7 +36,8 @@ fn copy_link(place: Place) {
     target.link_to(target.seed, place)
   }
 
-  if await Clipboard.write("{window.location.origin}{window.location.pathname}{query}") {
+  link = "{window.location.origin}{window.location.pathname}{query}"
+  if await Copier.write(link) is :copied {
     toasts.show("A link to {place.text()} has been copied.", kind: :success)
   } else {
     toasts.show("This browser wouldn't copy the link. It's in your address bar too.", kind: :error)
