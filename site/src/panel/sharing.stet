@@ -40,6 +40,10 @@ fn copy_link(place: Place) {
   if await Copier.write(link) is :copied {
     toasts.show("A link to {place.text()} has been copied.", kind: :success)
   } else {
-    toasts.show("This browser wouldn't copy the link. It's in your address bar too.", kind: :error)
+    toasts.show(
+      "This browser wouldn't copy the link, so here it is: {link}",
+      kind: :error,
+      duration: 0s,
+    )
   }
 }
