@@ -39,3 +39,15 @@ test "another galaxy has its own logbook and ship, and a way back" {
   tab.click("Logbook")
   expect tab.texts(css(".gallery strong")) == ["Kiln"]
 }
+
+// A test reads text as it was before styling, so this goes by how much room the letters take.
+test "the logbook shows a seed's own capitals, since they matter" {
+  set_time_limit(2m)
+  heights = ["r", "R"].map(letter => {
+    tab = open_still(address: "/?galaxy={"{letter}{letter}%20".repeat(50)}")
+    tab.click("Logbook")
+    tab.bounding_box(css(".page hgroup")).height
+  })
+
+  expect heights[0] < heights[1]
+}
