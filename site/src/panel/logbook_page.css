@@ -1,3 +1,6 @@
+/* Capitals matter in a seed. */
+.seed { text-transform: none; }
+
 .gallery, .wonders {
   display: grid;
   grid-template-columns: repeat(2, minmax(0, 1fr));

@@ -10,7 +10,9 @@ import ./wording { counted }
 
 pub view LogbookPage() {
   <hgroup>
-    <p class="eyebrow">"Your logbook for the galaxy “{target.seed}”"</p>
+    <p class="eyebrow">
+      "Your logbook for the galaxy " <span class="seed">"“{target.seed}”"</span>
+    </p>
     <h2>"{counted(logbook.discoveries.size, "world")} named"</h2>
   </hgroup>
   if logbook.discoveries.is_empty() {
