@@ -45,3 +45,9 @@ test "a new seed's galaxy is painted just as it is for someone who came straight
   wait(100ms)
   expect tab.color_at(sky(), 380.0, 200.0) == direct.color_at(sky(), 380.0, 200.0)
 }
+
+test "the address that the finder gives as an example leads to a star, in any galaxy" (seed: Text) {
+  galaxy = Galaxy(seed)
+  example = problem_with(galaxy, none)?.cut_text("such as ").1 else panic("there's an example")
+  expect problem_with(galaxy, Place.read(example.replace(".", ""))) is none
+}
