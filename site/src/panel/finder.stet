@@ -59,7 +59,7 @@ pub view Finder(on.close) {
 }
 
 fn problem_with(galaxy: Galaxy, typed: Place?) -> Text? {
-  place = typed else return "An address is two words and a number, such as Velo Mira 37."
+  place = typed else return "An address is two words and a number, such as Raba Baba 37."
   star = star_at(galaxy, place.star)
     else return "That sector has {counted(galaxy.region(place.star.sector()).star_count, "star")}."
 

@@ -8,7 +8,7 @@ test "the finder says what's wrong with an address, and goes to a good one" {
   tab = open_still(address: "/?at=nede-lexe-1")
   tab.click("Find a place")
   for (typed, problem) in [
-    ("Tatooine", "An address is two words and a number, such as Velo Mira 37."),
+    ("Tatooine", "An address is two words and a number, such as Raba Baba 37."),
     ("Nede Lexe 349", "That sector has 348 stars."),
     ("Nede Lexe 73 i", "That star has 7 planets."),
   ] {
