@@ -47,3 +47,23 @@ test "random use breaks nothing" {
   tab = open_still(address: "/?at=nede-lexe-73-f")
   tab.run_random_steps(30)
 }
+
+test "on a phone, the longest words that people write don't push the desk sideways" {
+  set_time_limit(2m)
+  word = "W".repeat(40)
+  tab = open_still(address: "/?galaxy={word}")
+  tab.resize(360, 740)
+  for button in ["System", "Planet"] { tab.click(button) }
+  tab.type("Note", word)
+  name_world(tab, word)
+  for address in ["{tab.address()}&name={word}", "/"] {
+    tab.visit(address)
+    wait(100ms)
+    for page in ["Telescope", "Logbook"] {
+      tab.click(page)
+      expect not tab.overflows_horizontally(css(".page"))
+    }
+
+    expect tab.has_text(css(".page"), word)
+  }
+}
