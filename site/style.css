@@ -56,10 +56,11 @@ body { margin: 0; background: var(--space); }
   margin: 0;
   padding: 20px;
   overflow-y: auto;
+  overflow-wrap: anywhere;
 }
 
 .page :is(h2, h3, p, ul, dl) { margin: 0; }
-.page h2 { font: 400 1.8rem / 1.2 var(--font-heading); overflow-wrap: anywhere; }
+.page h2 { font: 400 1.8rem / 1.2 var(--font-heading); }
 .page small { color: var(--muted-foreground); }
 
 .page .eyebrow {
@@ -88,7 +89,7 @@ body { margin: 0; background: var(--space); }
 :is(a, button).tile:hover { border-color: var(--gold); }
 .tile .portrait { flex: none; width: var(--portrait-size, 60px); height: auto; margin: -8px -5px; }
 .tiles { display: grid; gap: 6px; padding: 0; list-style: none; }
-.lines { display: grid; flex: 1; min-width: 0; overflow-wrap: anywhere; }
+.lines { display: grid; flex: 1; min-width: 0; }
 .lines strong { font-weight: 500; }
 
 /* What a form says about words that haven't been saved. */

@@ -19,7 +19,6 @@
   gap: 0;
   height: 100%;
   text-align: center;
-  overflow-wrap: anywhere;
 }
 
 .tile strong { margin-top: 4px; font: 400 1.15rem / 1.3 var(--font-heading); }
