@@ -26,10 +26,20 @@ pub data Discovery { entry: Entry, star: Star, planet: Planet, wonders: List<Won
 // The entries that are about one galaxy's planets, newest first.
 pub fn discoveries_in(galaxy: Galaxy, entries: [Entry]) -> List<Discovery> {
   claim every found in result {
-    found.entry.seed == galaxy.seed
+    entries.has(found.entry)
+      and found.entry.seed == galaxy.seed
       and found.star.is_in(galaxy)
       and found.star.address == found.entry.star
       and identical(planets_of(found.star).get(found.entry.orbit), some(found.planet))
+  }
+
+  // No world that has been named is left out.
+  claim every entry in entries {
+    if entry.seed == galaxy.seed
+        and star_at(galaxy, entry.star) is some(sun)
+        and entry.orbit < planets_of(sun).size {
+      any found in result { found.entry == entry }
+    }
   }
 
   entries
