@@ -72,11 +72,13 @@ pub fn Fleet.jump(edit self, galaxy: Galaxy, from: Address, to: Address) -> Bool
   true
 }
 
-pub fn Fleet.begin_voyage(edit self, seed: Str, start: Star) {
-  claim @voyages.get(seed) == Voyage { ship: start.address, jumps: 0, light_years: 0.0 }
-  claim @differs_only_in(seed, old self)
+pub fn Fleet.begin_voyage(edit self, galaxy: Galaxy, start: Star) {
+  // A star of another galaxy would mean that the wrong ship was being retired.
+  require star_at(galaxy, start.address) == start
+  claim @voyage_in(galaxy) == Voyage { ship: start.address, jumps: 0, light_years: 0.0 }
+  claim @differs_only_in(galaxy.seed, old self)
 
-  @voyages[seed] = Voyage(start.address)
+  @voyages[galaxy.seed] = Voyage(start.address)
 }
 
 spec fn is_one_jump(galaxy: Galaxy, from: Address, to: Address) -> Bool {

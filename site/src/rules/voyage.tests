@@ -43,6 +43,6 @@ test "each galaxy's ship moves and retires by itself, and all of them are saved"
 
   expect fleet.voyage_in(quiet).jumps == 2 and fleet.voyage_in(amber).jumps == 1
   expect json.decode<Fleet>(json.encode(fleet)) == fleet
-  fleet.begin_voyage("quiet", home_star(quiet))
+  fleet.begin_voyage(quiet, home_star(quiet))
   expect fleet.voyage_in(quiet).jumps == 0 and fleet.voyage_in(amber).jumps == 1
 }

@@ -64,8 +64,8 @@ pub fn stop() {
 
 pub fn begin_voyage(start: Star) {
   stop()
-  seed = target.seed
-  @fleet.change(it => it.begin_voyage(seed, start))
+  galaxy = target.galaxy
+  @fleet.change(it => it.begin_voyage(galaxy, start))
 }
 
 fn jump(from: Star, to: Star) -> Bool {
