@@ -30,6 +30,7 @@ test "a half-typed name doesn't follow you to the next world, and a canceled one
   tab.click("Cancel")
   expect heading(tab) == "Kiln"
   tab.click("Edit")
+  expect tab.value("Name") == "Kiln"
   name_world(tab, "Forge")
   tab.click("System")
   expect tab.texts(css(".tile strong"))[..2] == ["Forge", "Nede Lexe 73 c"]
