@@ -51,3 +51,19 @@ test "the address that the finder gives as an example leads to a star, in any ga
   example = problem_with(galaxy, none)?.cut_text("such as ").1 else panic("there's an example")
   expect problem_with(galaxy, Place.read(example.replace(".", ""))) is none
 }
+
+test "an address is found with no-break spaces or hyphens, whether it's typed or in a link" {
+  set_time_limit(2m)
+  tab = open_still(address: "/?at=nede-lexe-1")
+  for (typed, linked) in [
+    ("Nede\u{a0}Lexe\u{a0}73\u{a0}c", "Nede%C2%A0Lexe%C2%A073%C2%A0d"),
+    ("nede\u{2011}lexe\u{2011}73\u{2011}c", "nede%E2%80%91lexe%E2%80%9173%E2%80%91d"),
+  ] {
+    tab.click("Find a place")
+    tab.type("Address", typed)
+    tab.press("enter")
+    expect tab.texts(role(:alert)) == [] and heading(tab) == "Nede Lexe 73 c"
+    tab.visit("/?at={linked}")
+    expect heading(tab) == "Nede Lexe 73 d"
+  }
+}
