@@ -10,6 +10,24 @@ test "an address reads back, as it's shown and as it's linked" (place: Place) {
   expect Place.read(place.slug()) == place
 }
 
+// Unicode's White_Space characters, and then the hyphens and dashes.
+const separators = "\t\n\u{b}\u{c}\r \u{85}\u{a0}\u{1680}\u{2000}\u{2001}\u{2002}\u{2003}\u{2004}"
+  + "\u{2005}\u{2006}\u{2007}\u{2008}\u{2009}\u{200a}\u{2028}\u{2029}\u{202f}\u{205f}\u{3000}"
+  + "-\u{2010}\u{2011}\u{2012}\u{2013}\u{2014}\u{2015}"
+
+test "an address reads the same with any space or hyphen in it or around it" (place: Place) {
+  for gap in separators.chars {
+    expect Place.read(" {place.text()} ".replace(" ", "{gap}")) == place
+  }
+}
+
+test "no other character can stand between an address's words" {
+  for code in 0..=0x10ffff {
+    gap = Char.of(u32(code)) else continue
+    expect (Place.read("Velo{gap}Mira 37") is not none) == separators.contains("{gap}")
+  }
+}
+
 test "what isn't an address is refused" {
   text = each(
     "",
