@@ -46,13 +46,22 @@ pub fn Place.slug(self) -> Text { @text().lower_ascii().replace(" ", "-") }
 
 // Reads an address, whatever its capitals, spaces and hyphens. There may be nothing at the place.
 pub fn Place.read(text: Str) -> Place? {
-  typed = text.lower_ascii().bytes.filter(byte => not byte.is_space() and byte != '-')
+  var letters = ""
+  for char in text.chars {
+    if not is_space_or_hyphen(char) { letters.push_char(char.lower_ascii()) }
+  }
+
+  typed = letters.bytes
   if typed.size <= 8 { return none }
   (column, row) = try read_sector(typed[..8])
   orbit = planet_letters.bytes.find(typed[typed.size - 1])
   digits = if orbit is none { typed[8..] } else { typed[8..typed.size - 1] }
   number = try StarNumber.of(try digits.parse_digits(10))
   Place { star: Address { column, row, number }, orbit }
+}
+
+fn is_space_or_hyphen(char: Char) -> Bool {
+  char.is_space() or char is '-' | '\u{2010}'..='\u{2015}'
 }
 
 type Octal = Int where 0 <= it < 8
