@@ -62,6 +62,18 @@ test "a friend who opens a copied link finds the same world, and is told its nam
   expect friend.texts(css("dd")) == tab.texts(css("dd"))
 }
 
+test "a name that can't be seen is empty, in the form and in a link" {
+  set_time_limit(2m)
+  tab = open_still(address: "/?at=nede-lexe-73-f&name=%E2%80%8B")
+  for (name, is_empty) in [("\u{200b}", true), ("\u{3164}", true), ("🌊", false)] {
+    tab.type("Name", name)
+    expect tab.is_disabled("Save to logbook") == is_empty
+  }
+
+  name_world(tab, "👩\u{200d}🚀")
+  expect heading(tab) == "👩\u{200d}🚀" and not tab.has_text(css(".page"), "The sender")
+}
+
 // Opens a world's entry for editing, and meanwhile saves a note for it in another tab.
 fn edit_while_another_tab_adds_a_note(field: Str, text: Str) -> BrowserTab {
   tab = open_still(address: "/?at=nede-lexe-73-f")
