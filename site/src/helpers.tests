@@ -41,3 +41,11 @@ pub fn name_world(tab: BrowserTab, name: Str) {
   tab.click("Save to logbook")
   wait(100ms)
 }
+
+// Stores an entry for Nede Lexe 73 f as the page did when a name could be one zero-width space.
+pub fn store_unseen_name(tab: BrowserTab) {
+  record = `{"seed":"quiet","star":{"column":1623,"row":2665,"number":73},"orbit":4,`
+    + `"name":"\u200b","note":"","named_at":"2027-01-01T09:00:01.000252Z"}`
+  tab.store_file("logbook/nede-lexe-73-f in quiet", record.bytes)
+  wait(100ms)
+}

@@ -1,5 +1,5 @@
 import test_tabs { BrowserTab, css, open_tab, wait }
-import ../helpers { heading, name_world, open_still }
+import ../helpers { heading, name_world, open_still, store_unseen_name }
 
 with test_tabs
 
@@ -72,6 +72,21 @@ test "a name that can't be seen is empty, in the form and in a link" {
 
   name_world(tab, "👩\u{200d}🚀")
   expect heading(tab) == "👩\u{200d}🚀" and not tab.has_text(css(".page"), "The sender")
+}
+
+test "an entry that was saved with an unseen name goes by its address wherever it's shown" {
+  set_time_limit(2m)
+  tab = open_still(address: "/?at=nede-lexe-73")
+  store_unseen_name(tab)
+  expect tab.texts(css(".tile strong"))[4] == "Nede Lexe 73 f"
+  tab.click("Logbook")
+  expect tab.texts(css(".gallery strong")) == ["Nede Lexe 73 f"]
+  tab.click(css(".gallery strong"))
+  expect heading(tab) == "Nede Lexe 73 f"
+  tab.click("Edit")
+  expect tab.value("Name") == "Nede Lexe 73 f"
+  for button in ["Cancel", "Remove"] { tab.click(button) }
+  expect tab.is_visible("Nede Lexe 73 f is out of your logbook.")
 }
 
 // Opens a world's entry for editing, and meanwhile saves a note for it in another tab.

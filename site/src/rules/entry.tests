@@ -29,3 +29,22 @@ test "naming a world can't replace the name of another" {
 
   expect keys.size == 12
 }
+
+// Unicode's spaces, control characters and default-ignorable characters, written out by hand.
+const unseen = [
+  (0x0, 0x20), (0x7f, 0xa0), (0xad, 0xad), (0x34f, 0x34f), (0x61c, 0x61c), (0x115f, 0x1160),
+  (0x1680, 0x1680), (0x17b4, 0x17b5), (0x180b, 0x180f), (0x2000, 0x200f), (0x2028, 0x202f),
+  (0x205f, 0x206f), (0x3000, 0x3000), (0x3164, 0x3164), (0xfe00, 0xfe0f), (0xfeff, 0xfeff),
+  (0xffa0, 0xffa0), (0xfff0, 0xfff8), (0x1bca0, 0x1bca3), (0x1d173, 0x1d17a), (0xe0000, 0xe0fff),
+]
+
+test "a name is empty just when none of its characters can be seen" {
+  set_time_limit(2m)
+  for code in 0..=0x10ffff {
+    char = Char.of(u32(code)) else continue
+    is_unseen = unseen.any(((first, last)) => first <= code <= last)
+    for typed in ["{char}", "\u{200d} {char}\u{7}"] {
+      expect read_name(typed) == if is_unseen { none } else { Name.of(typed) }
+    }
+  }
+}
