@@ -50,7 +50,7 @@ view Plate(discovery: Discovery) {
   <li>
     <button class="plain tile" on.click={telescope.visit(@entry.place())}>
       <Portrait planet={discovery.planet}/>
-      <strong>{@entry.name}</strong>
+      <strong>{@entry.shown_name()}</strong>
       <small>{discovery.wonders.first()?.title else discovery.planet.kind().label}</small>
       <small>{@entry.place().text()}</small>
       if locale.local_date(@entry.named_at) is some(day) { <small>{locale.date(day)}</small> }

@@ -39,7 +39,7 @@ fn draft_name(planet: Planet) -> Text { key_for(target.seed, planet.place) }
 data Words { name: Text, note: Text }
 
 view EntryForm(planet: Planet, entry: Entry?, on.done) {
-  var draft = Draft.of(Words { name: entry?.name else "", note: entry?.note else "" })
+  var draft = Draft.of(Words { name: entry?.shown_name() else "", note: entry?.note else "" })
 
   // Taking an Edit makes the form ask before it saves over what another tab has written.
   fn save(change: calls.Edit<Words>) {

@@ -18,7 +18,7 @@ pub view PlanetCard(star: Star, planet: Planet) {
     <hgroup>
       <p class="eyebrow">{planet.kind().label}</p>
       if logbook.entry_for(planet.place) is some(entry) {
-        <h2>{entry.name}</h2>
+        <h2>{entry.shown_name()}</h2>
         <p class="muted">{planet.place.text()}</p>
       } else {
         <h2>{planet.place.text()}</h2>

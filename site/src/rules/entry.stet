@@ -9,14 +9,28 @@ import ./wonder { Wonder, wonders_of }
 
 pub const longest_name = 40
 
+// An old entry's name may be invisible, though `read_name` accepts no such name.
 pub type Name = Text where 1 <= it.char_count() <= longest_name
 
-pub fn read_name(typed: Str) -> Name? { Name.of(unicode.trim(typed)) }
+pub fn read_name(typed: Str) -> Name? {
+  if is_invisible(typed) { none } else { Name.of(unicode.trim(typed)) }
+}
+
+fn is_invisible(text: Str) -> Bool {
+  text.chars.all(char => {
+    is_control = char is '\u{0}'..='\u{1f}' | '\u{7f}'..='\u{9f}'
+    is_control or char.is_space() or unicode.is_default_ignorable(char)
+  })
+}
 
 pub data Entry { seed: Text, star: Address, orbit: Orbit, name: Name, note: Text, named_at: Moment }
 pub Entry is Json
 
 pub fn Entry.place(self) -> Place { Place { star: @star, orbit: @orbit } }
+
+pub fn Entry.shown_name(self) -> Text {
+  if is_invisible(@name) { @place().text() } else { @name }
+}
 
 // A world has just one key, so naming it twice can't enter it twice.
 pub fn key_for(seed: Str, place: Place) -> Text { "{place.slug()} in {seed}" }

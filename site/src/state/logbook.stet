@@ -19,7 +19,7 @@ pub live other_seeds = Set.of(@records.all.values().map(entry => entry.seed))
 
 pub fn entry_for(place: Place) -> Entry? { @records.all.get(key_for(target.seed, place)) }
 
-pub fn name_of(place: Place) -> Text? { entry_for(place)?.name }
+pub fn name_of(place: Place) -> Text? { entry_for(place)?.shown_name() }
 
 // A world that's renamed keeps its date.
 pub fn write(planet: Planet, name: Name, note: Str) {
@@ -34,7 +34,7 @@ pub action strike_out(entry: Entry) {
 
   key = key_for(entry.seed, entry.place())
   @records.remove(key)
-  is_undone = await toasts.show_with_button("{entry.name} is out of your logbook.", "Undo")
+  is_undone = await toasts.show_with_button("{entry.shown_name()} is out of your logbook.", "Undo")
 
   // The world may have been given a new name meanwhile.
   if is_undone and not @records.all.has(key) { @records.set(key, entry) }
