@@ -1,5 +1,7 @@
 import test_tabs { css }
-import ../helpers { open_still }
+import ../helpers { open_still, star_named }
+import ../rules/climate { climate_of }
+import ../rules/planet { planets_of }
 
 test "a world at 109 °C is called hot, and its card says why it has seas" with test_tabs {
   set_time_limit(2m)
@@ -8,4 +10,23 @@ test "a world at 109 °C is called hot, and its card says why it has seas" with 
   expect tab.has_text(css(".wonder"), "A survivor")
   expect tab.has_text(css(".page"), "It's a hot world")
   expect tab.has_text(css(".page"), "its thick air keeps the seas from boiling")
+}
+
+test "what's said of a world's heat agrees with its figures, at every size and distance" {
+  model = planets_of(star_named("Nede Lexe 73"))[0]
+  var temperatures = Set<Int>()
+  for radius in 15..=230 {
+    for distance in 500..2_000 by 3 {
+      planet = Planet { ..model, radius, distance, climate: climate_of(10_000, distance, radius) }
+      (words, degrees) = (explain(planet), planet.climate.kelvin - 273)
+      has_shores = planet.kind().label == "World of land and sea"
+      expect words.contains("just enough light") == (has_shores and degrees <= 50)
+      expect words.contains("hot world") == (has_shores and degrees > 50)
+      expect words.contains("seas from boiling") == (has_shores and degrees >= 100)
+      if words.contains("thick air") { expect planet.ground().pressure >= 150 }
+      if has_shores { temperatures.add(degrees) }
+    }
+  }
+
+  expect [50, 51, 99, 100].all(degrees => temperatures.has(degrees))
 }
