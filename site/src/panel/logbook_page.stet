@@ -4,6 +4,7 @@ import ../rules/wonder { Wonder }
 import ../state/logbook
 import ../state/target
 import ../state/telescope
+import ./backups { Backups }
 import ./portrait { Portrait }
 import ./sharing { ShareButton }
 import ./wording { counted }
@@ -15,6 +16,7 @@ pub view LogbookPage() {
     </p>
     <h2>"{counted(logbook.discoveries.size, "world")} named"</h2>
   </hgroup>
+  <Backups/>
   if logbook.discoveries.is_empty() {
     <p class="muted">"Fly to any planet and give it a name, and its portrait will hang here."</p>
   } else {

@@ -8,7 +8,12 @@ import ./target
 live records = storage.records<Entry>("logbook")
 
 pub live is_loading = @records.is_loading
-pub live discoveries = discoveries_in(target.galaxy, @records.all.values())
+
+// Whether all that the browser has saved has been read.
+pub live is_complete = not @records.is_loading and not @records.is_unavailable
+
+pub live entries = @records.all
+pub live discoveries = discoveries_in(target.galaxy, @entries.values())
 pub live wonders_found = Set.of(@discoveries.flat_map(discovery => discovery.wonders))
 
 // The other galaxies that have named worlds.
