@@ -1,4 +1,3 @@
-import json
 import test_tabs { BrowserTab, css, wait }
 import ../helpers { name_world, open_still, store_unseen_name }
 

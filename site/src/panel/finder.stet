@@ -5,6 +5,7 @@ import widgets/dialog { Dialog }
 import ../rules/address { Place }
 import ../rules/galaxy { Galaxy }
 import ../rules/planet { planets_of }
+import ../rules/seed { read_seed }
 import ../rules/star { star_at }
 import ../state/ship
 import ../state/target
@@ -17,7 +18,7 @@ pub view Finder(on.close) {
   var problem: Text? = none
 
   fn go() {
-    (chosen_seed, place) = (target.read_seed(@seed), Place.read(unicode.trim(@address)))
+    (chosen_seed, place) = (read_seed(@seed), Place.read(unicode.trim(@address)))
     @problem = if @address.is_blank() { none } else { problem_with(Galaxy(chosen_seed), place) }
     if @problem is not none { return }
     on.close()

@@ -1,9 +1,4 @@
-fn entry_at(seed: Str, address: Str, name: Name, ms: Int) -> Entry {
-  place = Place.read(address) else panic("it's an address")
-  orbit = place.orbit else panic("it's a planet's")
-  named_at = Moment.checked_from_ms(ms) else panic("it's a moment")
-  Entry { seed, star: place.star, orbit, name, note: "", named_at }
-}
+import ./helpers { entry_at }
 
 test "a galaxy's logbook has its own worlds, newest first, and skips entries that lead nowhere" {
   entries = [

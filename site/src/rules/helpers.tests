@@ -1,9 +1,17 @@
 import ./address { Address, Place }
+import ./entry { Entry, Name }
 import ./galaxy { Galaxy }
 import ./square { Square, sector_depth }
 import ./star { Star, star_at, stars_in }
 
 pub fn address_of(name: Str) -> Address { Place.read(name)?.star else panic("it's an address") }
+
+pub fn entry_at(seed: Str, address: Str, name: Name, ms: Int) -> Entry {
+  place = Place.read(address) else panic("it's an address")
+  orbit = place.orbit else panic("it's a planet's")
+  named_at = Moment.checked_from_ms(ms) else panic("it's a moment")
+  Entry { seed, star: place.star, orbit, name, note: "", named_at }
+}
 
 pub fn brightest(galaxy: Galaxy, column: Int) -> Star {
   star_at(galaxy, Address { column, row: 2048, number: 1 }) else panic("the sector has stars")

@@ -1,14 +1,12 @@
 // The galaxy, star and planet that are chosen. They're kept in the page's address and nowhere else,
 // so a link always shows what its sender saw.
 import router
-import unicode
 import ../rules/address { Place }
 import ../rules/entry { read_name }
 import ../rules/galaxy { Galaxy }
 import ../rules/planet { Planet, planets_of }
+import ../rules/seed { read_seed }
 import ../rules/star { Star, star_at }
-
-const first_seed = "quiet"
 
 pub live seed = read_seed(router.query("galaxy") else "")
 pub live galaxy = Galaxy(@seed)
@@ -30,10 +28,6 @@ pub live is_missing = if @place?.orbit is none {
   @planet is none
 }
 
-pub fn read_seed(typed: Str) -> Text {
-  if unicode.trim(typed) == "" { first_seed } else { unicode.trim(typed) }
-}
-
 pub fn link_to(seed: Str, place: Place?) -> Href {
   if place is some(known) { "?galaxy={seed}&at={known.slug()}" } else { "?galaxy={seed}" }
 }
@@ -49,13 +43,4 @@ pub fn step_to(place: Place) {
 
 pub fn leave_planet() {
   if @planet is some(planet) { choose(Place { star: planet.place.star }) }
-}
-
-// A link's seed has to go on meaning the same galaxy.
-test read_seed {
-  ""             => "quiet"
-  " \u{a0}"      => "quiet"
-  "Quiet"        => "Quiet"
-  " two  words " => "two  words"
-  "café"         => "café"
 }
