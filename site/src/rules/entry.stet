@@ -28,11 +28,15 @@ pub Entry is Json
 
 pub fn Entry.place(self) -> Place { Place { star: @star, orbit: @orbit } }
 
+pub data World { seed: Text, place: Place }
+
+pub fn Entry.world(self) -> World { World { seed: @seed, place: @place() } }
+
 pub fn Entry.shown_name(self) -> Text {
   if is_invisible(@name) { @place().text() } else { @name }
 }
 
-// A world has just one key, so naming it twice can't enter it twice.
+// A world's own key, under which the form saves its entry.
 pub fn key_for(seed: Str, place: Place) -> Text { "{place.slug()} in {seed}" }
 
 pub data Discovery { entry: Entry, star: Star, planet: Planet, wonders: List<Wonder> }

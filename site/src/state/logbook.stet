@@ -1,8 +1,9 @@
 import storage
 import widgets/toasts
 import ../rules/address { Place }
-import ../rules/entry { Entry, Name, discoveries_in, key_for }
+import ../rules/entry { Entry, Name, World, discoveries_in, key_for }
 import ../rules/planet { Planet }
+import ../rules/shelf { entries_in }
 import ./target
 
 live records = storage.records<Entry>("logbook")
@@ -12,17 +13,17 @@ pub live is_loading = @records.is_loading
 // Whether all that the browser has saved has been read.
 pub live is_complete = not @records.is_loading and not @records.is_unavailable
 
-pub live entries = @records.all
+pub live entries = entries_in(@records.all)
 pub live discoveries = discoveries_in(target.galaxy, @entries.values())
 pub live wonders_found = Set.of(@discoveries.flat_map(discovery => discovery.wonders))
 
 // The other galaxies that have named worlds.
-pub live other_seeds = Set.of(@records.all.values().map(entry => entry.seed))
+pub live other_seeds = Set.of(@entries.values().map(entry => entry.seed))
   .keys()
   .filter(seed => seed != target.seed)
   .sorted()
 
-pub fn entry_for(place: Place) -> Entry? { @records.all.get(key_for(target.seed, place)) }
+pub fn entry_for(place: Place) -> Entry? { @entries.get(World { seed: target.seed, place }) }
 
 pub fn name_of(place: Place) -> Text? { entry_for(place)?.shown_name() }
 
@@ -37,10 +38,12 @@ pub fn write(planet: Planet, name: Name, note: Str) {
 pub action strike_out(entry: Entry) {
   overlap if running
 
-  key = key_for(entry.seed, entry.place())
-  @records.remove(key)
+  for key, record in @records.all {
+    if record.world() == entry.world() { @records.remove(key) }
+  }
+
   is_undone = await toasts.show_with_button("{entry.shown_name()} is out of your logbook.", "Undo")
 
   // The world may have been given a new name meanwhile.
-  if is_undone and not @records.all.has(key) { @records.set(key, entry) }
+  if is_undone and not @entries.has(entry.world()) { @records.set(key_for(entry.seed, entry.place()), entry) }
 }
