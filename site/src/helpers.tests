@@ -11,8 +11,8 @@ pub fn star_named(name: Str) -> Star {
 pub fn sky() -> Text { css("#sky") }
 
 // The map is 600 by 500 pixels, and the view moves at once where it would have glided.
-pub fn open_still(address: Str = "/") -> BrowserTab {
-  tab = open_blank_tab()
+pub fn open_still(address: Str = "/", browser: Str = "tab") -> BrowserTab {
+  tab = open_blank_tab(browser)
   tab.resize(984, 500)
   tab.set_reduced_motion(true)
   tab.visit(address)
@@ -47,5 +47,12 @@ pub fn store_unseen_name(tab: BrowserTab) {
   record = `{"seed":"quiet","star":{"column":1623,"row":2665,"number":73},"orbit":4,`
     + `"name":"\u200b","note":"","named_at":"2027-01-01T09:00:01.000252Z"}`
   tab.store_file("logbook/nede-lexe-73-f in quiet", record.bytes)
+  wait(100ms)
+}
+
+// Restores a file, from the logbook's page.
+pub fn restore(tab: BrowserTab, file: [u8]) {
+  tab.add_file("copy.json", "application/json", file)
+  tab.type(css("input[type=file]"), "copy.json")
   wait(100ms)
 }

@@ -1,8 +1,13 @@
-// The way out of this browser for the logbook.
+// Saving a copy of the logbook, and restoring one.
 import browser
 import icons { Icon }
-import ../rules/backup { write_backup }
+import uploads { FileButton }
+import ../rules/backup { Flaw, Refusal, write_backup }
+import ../rules/entry { longest_name }
+import ../rules/shelf { Sorting }
 import ../state/logbook
+import ../state/restoring
+import ./wording { counted }
 
 pub view Backups() {
   <p class="muted">"Unless you save a copy, your logbook lives only in this browser."</p>
@@ -11,7 +16,64 @@ pub view Backups() {
       <Icon name={icons.download}/>
       "Save a copy"
     </button>
+    <FileButton
+      class="small"
+      multiple={false}
+      on.files={for file in value { restoring.restore(file) }}
+    >
+      <Icon name={icons.upload}/>
+      "Restore a copy"
+    </FileButton>
   </div>
+  match restoring.outcome {
+    none => if restoring.restore.running { <p class="muted" role="status">"Restoring…"</p> }
+    some(:restored(sorting)) => <Report sorting={sorting}/>
+    some(:refused(refusal)) => <Problem reason={explain(refusal)}/>
+    some(:not_read) => <Problem reason="This browser couldn't read that file."/>
+    some(
+      :not_stored
+    ) => <Problem reason="This browser couldn't store the entries, so keep your file."/>
+  }
+}
+
+view Report(sorting: Sorting) {
+  <p class="alert success" role="status">
+    "{counted(sorting.new.size, "world")} added, "
+    "{sorting.same.size.with_commas()} already here with the same name and note, "
+    "{sorting.differing.size.with_commas()} differed and kept."
+  </p>
+  if not sorting.differing.is_empty() {
+    <ul class="differences" tabindex="0" aria-label="What the file says instead">
+      for entry in sorting.differing key entry.world() row_height 48 {
+        <li>
+          "The file calls {entry.place().text()} in {entry.seed} “{entry.shown_name()}”, "
+          if entry.note == "" { "with no note." } else { "with the note “{entry.note}”." }
+        </li>
+      }
+    </ul>
+  }
+}
+
+view Problem(reason: Str) {
+  <p class="alert warning" role="alert">"Nothing was restored. {reason}"</p>
+}
+
+fn explain(refusal: Refusal) -> Text {
+  match refusal {
+    :not_a_logbook => "That file isn't a logbook."
+    :cut_short => "That file is cut short or damaged."
+    :malformed(reason) => "That file isn't in a logbook's form: {reason}."
+    :bad_entry(bad) => "Entry {bad.number.with_commas()}, “{bad.address}” in the galaxy “{bad.seed}”, {describe(bad.flaw)}."
+  }
+}
+
+fn describe(flaw: Flaw) -> Text {
+  match flaw {
+    :no_such_planet => "leads to no planet"
+    :empty_name => "has an empty name"
+    :long_name => "has a name of over {longest_name} characters"
+    :no_moment => "doesn't say when it was named"
+  }
 }
 
 fn save_copy() {

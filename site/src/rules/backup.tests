@@ -1,12 +1,4 @@
-import ./helpers { entry_at }
-
-fn three_entries() -> List<Entry> {
-  [
-    Entry { ..entry_at("quiet", "Nede Lexe 333 c", "Haven", 1_000), note: `"wet", warm \ é🌌` },
-    entry_at("amber", "Remo Dibi 51 b", "Kiln", 2_000),
-    entry_at("quiet", "Nede Lexe 232 c", "Deep", 3_000),
-  ]
-}
+import ./helpers { entry_at, three_entries }
 
 fn changed(from: Str, to: Str) -> Text { write_backup(three_entries()).replace(from, to) }
 

@@ -13,6 +13,14 @@ pub fn entry_at(seed: Str, address: Str, name: Name, ms: Int) -> Entry {
   Entry { seed, star: place.star, orbit, name, note: "", named_at }
 }
 
+pub fn three_entries() -> List<Entry> {
+  [
+    Entry { ..entry_at("quiet", "Nede Lexe 333 c", "Haven", 1_000), note: `"wet", warm \ é🌌` },
+    entry_at("amber", "Remo Dibi 51 b", "Kiln", 2_000),
+    entry_at("quiet", "Nede Lexe 232 c", "Deep", 3_000),
+  ]
+}
+
 pub fn brightest(galaxy: Galaxy, column: Int) -> Star {
   star_at(galaxy, Address { column, row: 2048, number: 1 }) else panic("the sector has stars")
 }

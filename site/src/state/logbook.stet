@@ -1,9 +1,10 @@
+import page
 import storage
 import widgets/toasts
 import ../rules/address { Place }
 import ../rules/entry { Entry, Name, World, discoveries_in, key_for }
 import ../rules/planet { Planet }
-import ../rules/shelf { entries_in }
+import ../rules/shelf { Sorting, entries_in, restored_key, sort_out }
 import ./target
 
 live records = storage.records<Entry>("logbook")
@@ -46,4 +47,30 @@ pub action strike_out(entry: Entry) {
 
   // The world may have been given a new name meanwhile.
   if is_undone and not @entries.has(entry.world()) { @records.set(key_for(entry.seed, entry.place()), entry) }
+}
+
+// Adds the worlds that aren't named here. If the browser can't store them, it adds none of them
+// and gives none.
+pub fn add_missing(file: [Entry]) -> Sorting? {
+  await until not @records.is_loading
+  if @records.is_unavailable { return none }
+  sorting = sort_out(file, @entries)
+  if sorting.new.is_empty() { return sorting }
+
+  batch = "{Clock.now().sort_key()} {page.uuid()}"
+  for entry in sorting.new { @records.set(restored_key(batch, entry), entry) }
+  if await is_stored() { return sorting }
+  for entry in sorting.new { @records.remove(restored_key(batch, entry)) }
+  none
+}
+
+// Waits to learn whether the latest changes reach the disk.
+fn is_stored() -> Bool {
+  // A second failure in a row changes nothing that can be waited for.
+  if @records.has_failed {
+    _ = await race(() => await sleep(5s), () => { await until not @records.has_failed })
+  }
+
+  await until @records.is_saved or @records.has_failed
+  @records.is_saved
 }
