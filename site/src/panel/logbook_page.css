@@ -1,7 +1,7 @@
 /* Capitals matter in a seed. */
 .seed { text-transform: none; }
 
-.gallery, .wonders {
+.gallery ul, .wonders {
   display: grid;
   grid-template-columns: repeat(2, minmax(0, 1fr));
   gap: 6px;
@@ -9,6 +9,7 @@
   list-style: none;
 }
 
+.gallery ul { padding-bottom: 6px; }
 .gallery li { position: relative; margin: 0; }
 .corner { position: absolute; top: 0; right: 0; }
 

@@ -17,15 +17,6 @@ pub view LogbookPage() {
     <h2>"{counted(logbook.discoveries.size, "world")} named"</h2>
   </hgroup>
   <Backups/>
-  if logbook.discoveries.is_empty() {
-    <p class="muted">"Fly to any planet and give it a name, and its portrait will hang here."</p>
-  } else {
-    <ul class="gallery">
-      for discovery in logbook.discoveries key discovery.planet.place.slug() {
-        <Plate discovery={discovery}/>
-      }
-    </ul>
-  }
   <h3 class="eyebrow">"{logbook.wonders_found.size} of {Wonder.all.size} wonders"</h3>
   <ul class="wonders">
     for wonder in Wonder.all {
@@ -42,6 +33,24 @@ pub view LogbookPage() {
     <h3 class="eyebrow">"You've named worlds in other galaxies"</h3>
     <div class="row">
       for seed in logbook.other_seeds { <a href={target.link_to(seed, none)}>{seed}</a> }
+    </div>
+  }
+  <Gallery/>
+}
+
+// It comes last, since it may be very long. Only the rows that are nearly in view get painted.
+view Gallery() {
+  live rows = logbook.discoveries.chunks(2).list()
+
+  if logbook.discoveries.is_empty() {
+    <p class="muted">"Fly to any planet and give it a name, and its portrait will hang here."</p>
+  } else {
+    <div class="gallery">
+      for index, row in @rows key index row_height 230 {
+        <ul>
+          for discovery in row key discovery.entry.world() { <Plate discovery={discovery}/> }
+        </ul>
+      }
     </div>
   }
 }

@@ -1,5 +1,9 @@
-import test_tabs { css, wait }
-import ../helpers { heading, name_world, open_still, ship_status }
+import test_tabs { css, in_row, wait }
+import ../helpers { heading, name_world, open_still, restore, ship_status, star_named }
+import ../rules/backup { write_backup }
+import ../rules/galaxy { Galaxy }
+import ../rules/helpers as samples { entry_at, surroundings }
+import ../rules/planet { planets_of }
 
 with test_tabs
 
@@ -50,4 +54,35 @@ test "the logbook shows a seed's own capitals, since they matter" {
   })
 
   expect heights[0] < heights[1]
+}
+
+// Worlds 1 to 1,000, where the last is the newest.
+fn thousand_worlds() -> Text {
+  planets = surroundings(Galaxy("quiet"), star_named("Nede Lexe 73")).flat_map(planets_of)
+  write_backup(List.filled_by(1_000, index => {
+    entry_at("quiet", planets[index].place.text(), "World {index + 1}", index)
+  }))
+}
+
+test "with a thousand worlds, the buttons come first and only portraits near the view are painted" {
+  set_time_limit(3m)
+  tab = open_still(address: "/?at=nede-lexe-73")
+  tab.click("Logbook")
+  restore(tab, thousand_worlds())
+  expect heading(tab) == "1,000 worlds named"
+  tab.reload()
+  tab.click("Logbook")
+  wait(100ms)
+  expect heading(tab) == "1,000 worlds named"
+  gallery = tab.bounding_box(css(".gallery"))
+  for part in ["Save a copy", "Restore a copy", css("h3", showing: "of 12 wonders")] {
+    expect tab.bounding_box(part).y < min(gallery.y, 450.0)
+  }
+
+  for (name, distance) in [("World 1000", 300.0), ("World 1", 1_000_000.0)] {
+    tab.scroll_by(css(".page"), 0.0, distance)
+    wait(100ms)
+    expect tab.count(css(".portrait")) <= 30
+    expect tab.color_at(in_row(name, css(".portrait")), 60.0, 60.0).a == 255
+  }
 }
