@@ -18,7 +18,8 @@ data Written is Json {
   seed: Text = "",
   address: Text = "",
   name: Text = "",
-  note: Text = "",
+  // It has no default, so that a misspelled field can't lose a note unnoticed.
+  note: Text,
   named_at: Text = "",
 }
 
@@ -30,7 +31,13 @@ pub data BadEntry { number: Int, seed: Text, address: Text, flaw: Flaw }
 pub type Refusal = not_a_logbook | cut_short | malformed(reason: Text) | bad_entry(BadEntry)
 
 pub fn write_backup(entries: [Entry]) -> Text {
-  json.pretty(json.encode(Backup { format: format_name, entries: entries.map(write_entry) }))
+  claim is_copy_of(result, entries)
+
+  json.pretty(json.encode(backup_of(entries)))
+}
+
+fn backup_of(entries: [Entry]) -> Backup {
+  Backup { format: format_name, entries: entries.map(write_entry) }
 }
 
 fn write_entry(entry: Entry) -> Written {
@@ -45,7 +52,28 @@ fn write_entry(entry: Entry) -> Written {
 
 // Gives all of a file's entries, in its order, or none of them.
 pub fn read_backup(file: [u8]) -> List<Entry> fails Refusal {
-  backup = json.decode_strict<Backup>(file) catch error {
+  // A file is never taken in part, and its words are never altered.
+  claim if succeeds {
+    json.decode<Backup>(file) returns backup
+      and result.size == backup.entries.size
+      and every index, entry in result { backup.entries[index].stands_for(entry) }
+  }
+
+  claim succeeds
+    == (json.decode<Backup>(file) returns backup
+      and backup.format == format_name
+      and every written in backup.entries { written.is_good() })
+
+  // What `write_backup` wrote gives back exactly the entries that were saved.
+  claim every saved: List<Entry> {
+    if is_copy_of(file, saved) and every entry in saved { can_be_written(entry) } {
+      succeeds
+        and result.size == saved.size
+        and every index, entry in result { entry == saved[index] }
+    }
+  }
+
+  backup = json.decode<Backup>(file) catch error {
     if not file.contains(json.quote(format_name)) { fail :not_a_logbook }
     fail if error.cause == :not_json { Refusal.cut_short } else { Refusal.malformed("{error}") }
   }
@@ -54,6 +82,8 @@ pub fn read_backup(file: [u8]) -> List<Entry> fails Refusal {
   planets = planets_among(backup.entries)
   var entries = List<Entry>()
   for index, written in backup.entries {
+    invariant every earlier in backup.entries[..index] { earlier.is_good() }
+
     (seed, address) = (written.seed, written.address)
     entry = read_entry(written, planets.has((seed, address))) catch flaw {
       fail :bad_entry(BadEntry { number: index + 1, seed, address, flaw })
@@ -63,6 +93,38 @@ pub fn read_backup(file: [u8]) -> List<Entry> fails Refusal {
   }
 
   entries
+}
+
+spec fn is_copy_of(file: [u8], entries: [Entry]) -> Bool {
+  is_utf8(json.unmarked(file)) and json.means(json.unmarked(file), backup_of(entries))
+}
+
+// That every address and moment reads back by itself is only tested.
+spec fn can_be_written(entry: Entry) -> Bool {
+  write_entry(entry).is_good() and write_entry(entry).stands_for(entry)
+}
+
+spec fn Written.is_good(self) -> Bool {
+  leads_to_planet(@seed, @address)
+    and unicode.trim(@name) != ""
+    and 1 <= @name.char_count() <= 40
+    and time.parse(@named_at) is not none
+}
+
+spec fn leads_to_planet(seed: Str, address: Str) -> Bool {
+  read_seed(seed) == seed
+    and Place.read(address) is some(place)
+    and star_at(Galaxy(seed), place.star) is some(sun)
+    and place.orbit is some(orbit)
+    and planets_of(sun).get(orbit) is not none
+}
+
+spec fn Written.stands_for(self, entry: Entry) -> Bool {
+  @seed == entry.seed
+    and Place.read(@address) == entry.place()
+    and @name == entry.name
+    and @note == entry.note
+    and time.parse(@named_at) == entry.named_at
 }
 
 fn read_entry(written: Written, has_planet: Bool) -> Entry fails Flaw {
@@ -79,11 +141,32 @@ fn read_entry(written: Written, has_planet: Bool) -> Entry fails Flaw {
 
 // The seeds and addresses that lead to planets. A galaxy is slow to make, so each is made once.
 fn planets_among(entries: [Written]) -> Set<(Text, Text)> {
+  claim every entry in entries {
+    result.has((entry.seed, entry.address)) == leads_to_planet(entry.seed, entry.address)
+  }
+
   var planets = Set<(Text, Text)>()
-  for seed in Set.of(entries.map(entry => entry.seed)) {
+  seeds = Set.of(entries.map(entry => entry.seed))
+  for seed in seeds {
+    invariant every found in planets { leads_to_planet(found.0, found.1) }
+    invariant every entry in entries {
+      if not _rest.has(entry.seed) and leads_to_planet(entry.seed, entry.address) {
+        planets.has((entry.seed, entry.address))
+      }
+    }
+
     if read_seed(seed) != seed { continue }  // No link could open that galaxy.
     galaxy = Galaxy(seed)
-    for entry in entries {
+    spec before = planets
+    for done, entry in entries {
+      invariant every found in planets { leads_to_planet(found.0, found.1) }
+      invariant every found in before { planets.has(found) }
+      invariant every other in entries[..done] {
+        if other.seed == seed and leads_to_planet(seed, other.address) {
+          planets.has((seed, other.address))
+        }
+      }
+
       if entry.seed == seed and is_planet(galaxy, entry.address) {
         planets.add((seed, entry.address))
       }

@@ -46,7 +46,9 @@ pub action strike_out(entry: Entry) {
   is_undone = await toasts.show_with_button("{entry.shown_name()} is out of your logbook.", "Undo")
 
   // The world may have been given a new name meanwhile.
-  if is_undone and not @entries.has(entry.world()) { @records.set(key_for(entry.seed, entry.place()), entry) }
+  if is_undone and not @entries.has(entry.world()) {
+    @records.set(key_for(entry.seed, entry.place()), entry)
+  }
 }
 
 // Adds the worlds that aren't named here. If the browser can't store them, it adds none of them
