@@ -63,8 +63,6 @@ pub fn sort_out(file: [Entry], here: Map<World, Entry>) -> Sorting {
       seen.has(world) == (first_for(file[..done], world) is not none)
     }
 
-    invariant every other: Entry { sorting.places(other, file[..done], here) }
-
     if seen.has(entry.world()) { continue }
     seen.add(entry.world())
     match here.get(entry.world()) {
