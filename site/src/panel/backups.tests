@@ -179,6 +179,10 @@ test "a name that one tab saves while two others are restoring is the one that s
   wait(100ms)
   expect heading(namer) == "Mine"
   for tab in tabs { expect names(tab) == ["Mine", "File 0"] }
+
+  // No other timing could have lost it, since only the form saves under a world's own key.
+  expect namer.stored_file("logbook/nede-lexe-73-f in quiet") is not none
+  expect namer.stored_file("logbook/nede-lexe-73-b in quiet") is none
 }
 
 test "if the browser is full, the page says so, adds nothing, and can try again" {
