@@ -30,9 +30,7 @@ pub view Backups() {
     some(:restored(sorting)) => <Report sorting={sorting}/>
     some(:refused(refusal)) => <Problem reason={explain(refusal)}/>
     some(:not_read) => <Problem reason="This browser couldn't read that file."/>
-    some(
-      :not_stored
-    ) => <Problem reason="This browser couldn't store the entries, so keep your file."/>
+    some(:not_stored) => <Problem reason="This browser couldn't store the entries."/>
   }
 }
 
@@ -63,7 +61,10 @@ fn explain(refusal: Refusal) -> Text {
     :not_a_logbook => "That file isn't a logbook."
     :cut_short => "That file is cut short or damaged."
     :malformed(reason) => "That file isn't in a logbook's form: {reason}."
-    :bad_entry(bad) => "Entry {bad.number.with_commas()}, “{bad.address}” in the galaxy “{bad.seed}”, {describe(bad.flaw)}."
+    :bad_entry(bad) => {
+      world = "“{bad.address}” in the galaxy “{bad.seed}”"
+      "Entry {bad.number.with_commas()}, {world}, {describe(bad.flaw)}."
+    }
   }
 }
 

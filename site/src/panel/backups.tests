@@ -197,7 +197,7 @@ test "if the browser is full, the page says so, adds nothing, and can try again"
   wait(6s)
   expect names(tab) == before
     and tab.texts(css(".page .alert"))
-      == ["Nothing was restored. This browser couldn't store the entries, so keep your file."]
+      == ["Nothing was restored. This browser couldn't store the entries."]
   tab.set_storage_full(false)
   restore(tab, file)
   expect reports(tab, "3 worlds", 0, 0)
