@@ -87,15 +87,19 @@ view Figures(planet: Planet) {
 // Says how the planet came to be as it is.
 fn explain(planet: Planet) -> Str {
   degrees = planet.climate.kelvin - 273
+  has_scalding_sea = planet.ground().sea > 0 and degrees >= 100
   match planet.kind() {
     :lava => "It lies so close to its star that the rock itself has melted."
     :rock => "It's too small to hold any air in this light, so it has no seas and no weather."
     :greenhouse => "The starlight boiled its seas, and their steam has trapped the heat ever since."
+    :desert if has_scalding_sea =>
+      "It has hardly any open water. Only the weight of its air keeps the last seas from boiling."
     :desert => "It has kept some air, but hardly any open water."
-    :temperate if degrees >= 100 =>
+    :temperate if has_scalding_sea =>
       "It's a hot world, but the weight of its thick air keeps the seas from boiling."
     :temperate if degrees > 50 => "It's a hot world, whose air traps the heat over steaming seas."
     :temperate => "It's large enough to keep its air, and gets just enough light to keep its seas."
+    :ocean if has_scalding_sea => "Almost nothing rises above its water, and the weight of its thick air keeps the seas from boiling."
     :ocean => "A planet this large keeps so much water that almost nothing rises above it."
     :tundra => "The light is thin out here, and the ice has crept a long way."
     :frozen => "So little light reaches it that all of its water is ice."

@@ -14,7 +14,7 @@ test "a world at 109 °C is called hot, and its card says why it has seas" with 
 
 test "what's said of a world's heat agrees with its figures, at every size and distance" {
   model = planets_of(star_named("Nede Lexe 73"))[0]
-  var temperatures = Set<Int>()
+  var temperatures = Set<Int>(), scalding = Set<Text>()
   for radius in 15..=230 {
     for distance in 500..2_000 by 3 {
       planet = Planet { ..model, radius, distance, climate: climate_of(10_000, distance, radius) }
@@ -22,11 +22,13 @@ test "what's said of a world's heat agrees with its figures, at every size and d
       has_shores = planet.kind().label == "World of land and sea"
       expect words.contains("just enough light") == (has_shores and degrees <= 50)
       expect words.contains("hot world") == (has_shores and degrees > 50)
-      expect words.contains("seas from boiling") == (has_shores and degrees >= 100)
+      expect words.contains("seas from boiling") == (planet.ground().sea > 0 and degrees >= 100)
+      if words.contains("seas from boiling") { scalding.add(planet.kind().label) }
       if words.contains("thick air") { expect planet.ground().pressure >= 150 }
       if has_shores { temperatures.add(degrees) }
     }
   }
 
   expect [50, 51, 99, 100].all(degrees => temperatures.has(degrees))
+  expect scalding == Set.of(["Desert world", "Ocean world", "World of land and sea"])
 }
