@@ -92,6 +92,17 @@ body { margin: 0; background: var(--space); }
 .lines { display: grid; flex: 1; min-width: 0; }
 .lines strong { font-weight: 500; }
 
+/* The number that a row's circle has on the map. */
+.numeral {
+  flex: none;
+  width: 1.25rem;
+  color: var(--space);
+  font: bold 0.75rem / 1.25rem var(--font-sans);
+  text-align: center;
+  background: var(--gold);
+  border-radius: 50%;
+}
+
 /* What a form says about words that haven't been saved. */
 .draft { color: var(--muted-foreground); font-size: 0.85rem; }
 .draft button { margin: 4px 6px 4px 0; }

@@ -2,17 +2,19 @@
 import browser
 import math { pi }
 import ../paint/pen { Pen, draw_label, stroke_in, trace_circle }
+import ../paint/stars { star_color }
 import ../panel/wording { counted }
 import ../rules/curves { blend, ease }
 import ../rules/entry { Discovery }
 import ../rules/route { Route, jump_light_years }
-import ../rules/rumor { Rumor }
 import ../rules/star { Star }
-import ../state/desk
+import ../state/desk { Lead }
 import ../state/logbook
 import ../state/ship { Flight }
 import ../state/target
+import ../state/telescope
 import ./camera { Camera, Pixel }
+import ./circles { Badge, badge_height, badges_for, circle_radius }
 import ./pointer
 
 const gold = "#e9b866"
@@ -21,10 +23,7 @@ pub fn draw_marks(pen: Pen, camera: Camera, opacity: F64) {
   if opacity == 0.0 { return }
   pen.global_alpha = opacity
   for discovery in logbook.discoveries { draw_pin(pen, camera, discovery) }
-  if camera.shot.span < 300.0 {
-    for rumor in desk.rumors { draw_rumor(pen, camera, rumor) }
-  }
-
+  draw_leads(pen, camera, telescope.circled)
   if (ship.flight?.route else ship.course?.route()) is some(route) {
     draw_route(pen, camera, route)
   }
@@ -77,16 +76,40 @@ fn draw_scale(pen: Pen, camera: Camera) {
   draw_label(pen, counted(length.round().to_int_clamped(), "light year"), middle, bottom - 9.0)
 }
 
-fn draw_rumor(pen: Pen, camera: Camera, rumor: Rumor) {
-  end = camera.pixel_of(rumor.route.end().position())
-  pen.set_line_dash([3, 3])
-  trace_circle(pen, end, 11.5)
-  stroke_in(pen, gold)
-  pen.set_line_dash(List<Int>())
-  if rumor.wonder == desk.considered {
-    draw_route(pen, camera, rumor.route)
-    draw_label(pen, rumor.wonder.title, end.x, end.y - 18.0, color: gold)
+// Circles the stars of the desk's list, and numbers them as it does.
+fn draw_leads(pen: Pen, camera: Camera, leads: [Lead]) {
+  centers = leads.map(lead => camera.pixel_of(lead.route.end().position()))
+  for index, lead in leads {
+    pen.set_line_dash([3, 3])
+    trace_circle(pen, centers[index], circle_radius)
+    stroke_in(pen, gold)
+    pen.set_line_dash(List<Int>())
+
+    // Where the stars are thick, the starfield leaves out the faint ones.
+    trace_circle(pen, centers[index], 2.5)
+    pen.fill_style = star_color(lead.route.end().nature().kind).css()
+    pen.fill()
   }
+
+  considered = leads.find_where(lead => lead.title == desk.considered)
+  if considered is some(index) { draw_route(pen, camera, leads[index].route) }
+  for badge in badges_for(centers) { draw_badge(pen, badge) }
+  if considered is some(index) {
+    draw_label(pen, leads[index].title, centers[index].x, centers[index].y - 25.0, color: gold)
+  }
+}
+
+fn draw_badge(pen: Pen, badge: Badge) {
+  (middle, half) = (badge.middle, (badge.width - badge_height) / 2.0)
+  pen.begin_path()
+  pen.arc(middle.x - half, middle.y, badge_height / 2.0, pi / 2.0, -pi / 2.0)
+  pen.arc(middle.x + half, middle.y, badge_height / 2.0, -pi / 2.0, pi / 2.0)
+  pen.fill_style = gold
+  pen.fill()
+  pen.font = "bold 11px system-ui, sans-serif"
+  pen.text_align = :center
+  pen.fill_style = "#04050c"
+  pen.fill_text(badge.text, middle.x, middle.y + 4.0)
 }
 
 fn draw_route(pen: Pen, camera: Camera, route: Route) {

@@ -1,5 +1,8 @@
-import test_tabs { BrowserTab, wait }
-import ../helpers { name_world, open_still, sky, star_named }
+import test_tabs { BrowserTab, css, wait }
+import ../helpers { click_sky, heading, name_world, open_still, sky, star_named }
+import ../rules/galaxy { Galaxy }
+import ../rules/rumor { gather_rumors }
+import ./camera { Shot }
 
 with test_tabs
 
@@ -34,4 +37,39 @@ test "the ship's range, a route, a named world and the scale are drawn where the
   tab.hover("Chase: A world ocean")
   wait(100ms)
   expect is_gold_near(tab, x, y)
+}
+
+// Each of these stars is drawn, and has its badge.
+fn are_circled(tab: BrowserTab, shot: Shot, stars: [Star]) -> Bool {
+  camera = Camera { shot, width: 600.0, height: 500.0 }
+  centers = stars.map(star => camera.pixel_of(star.position()))
+  centers.all(center => {
+    color = tab.color_at(sky(), center.x, center.y)
+    max(color.r, color.b) > 220
+  })
+    and badges_for(centers).all(badge => {
+      color = tab.color_at(sky(), badge.middle.x, badge.middle.y - 6.0)
+      color.r > 200 and color.b < 130
+    })
+}
+
+test "at Raba Baba 1, every rumor's circle has its star and its number" {
+  set_time_limit(2m)
+  ship = star_named("Raba Baba 1")
+  stars = gather_rumors(Galaxy("quiet"), ship.address, []).map(rumor => rumor.route.end())
+  tab = open_still(address: "/?at=raba-baba-1")
+  for button in ["Begin a new voyage here", "Begin", "Neighborhood"] { tab.click(button) }
+  wait(100ms)
+  shot = Shot.of(ship.position(), 42.0)
+  expect not are_circled(tab, shot, stars)
+  tab.click("Rumors")
+  wait(100ms)
+  expect are_circled(tab, shot, stars)
+  expect tab.texts(css(".numeral")) == List.filled_by(stars.size, index => "{index + 1}")
+
+  // The lighthouse's pulsar is too faint for the starfield, but it can be chosen while it's drawn.
+  pulsar = stars.first_where(star => star.nature().kind == :pulsar) else panic("it's rumored here")
+  pixel = Camera { shot, width: 600.0, height: 500.0 }.pixel_of(pulsar.position())
+  click_sky(tab, pixel.x, pixel.y)
+  expect heading(tab) == pulsar.name()
 }

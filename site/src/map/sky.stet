@@ -31,7 +31,7 @@ live scene = (
   (telescope.camera, telescope.region, @shows_census),
   (target.star, target.planet, pointer.hovered_star),
   (ship.star, ship.flight, logbook.discoveries),
-  (desk.rumors, desk.considered),
+  (telescope.circled, desk.considered),
   (tiles.revision, system.revision),
 )
 

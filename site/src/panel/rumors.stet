@@ -20,18 +20,21 @@ pub view Rumors() {
   } else {
     <p class="muted">"Every one is true. The desk has already found the world, and a way there."</p>
     <ul class="tiles">
-      for rumor in desk.rumors key rumor.wonder { <RumorTile rumor={rumor}/> }
+      for index, rumor in desk.rumors key rumor.wonder {
+        <RumorTile number={index + 1} rumor={rumor}/>
+      }
     </ul>
   }
 }
 
-view RumorTile(rumor: Rumor) {
+view RumorTile(number: Int, rumor: Rumor) {
   <li
     class="tile"
-    on.pointerenter={desk.consider(rumor.wonder)}
+    on.pointerenter={desk.consider(rumor.wonder.title)}
     on.pointerleave={desk.consider(none)}
-    on.focusin={desk.consider(rumor.wonder)}
+    on.focusin={desk.consider(rumor.wonder.title)}
   >
+    <span class="numeral">"{number}"</span>
     <span class="lines">
       <strong>{rumor.wonder.title}</strong>
       <em>{rumor.wonder.hearsay}</em>

@@ -1,6 +1,6 @@
 // Which page of the desk is open, and what the rumor desk has heard.
+import ../rules/route { Route }
 import ../rules/rumor { Rumor, gather_rumors }
-import ../rules/wonder { Wonder }
 import ./logbook
 import ./ship
 import ./target
@@ -13,8 +13,11 @@ pub table DeskPage | label: Str {
 
 pub var page = DeskPage.telescope
 
-// The rumor that the pointer or the focus is on.
-pub var considered: Wonder? = none
+// A row of the open page's list, as the map marks it. No two in a list have the same title.
+pub data Lead { title: Text, route: Route }
+
+// The title of the lead that the pointer or the focus is on.
+pub var considered: Text? = none
 
 live named = logbook.discoveries.map(discovery => discovery.planet.place)
 
@@ -25,6 +28,8 @@ pub live rumors: List<Rumor> = if @page == :rumors and ship.flight is none {
 } else {
   []
 }
+
+pub live leads = @rumors.map(rumor => Lead { title: rumor.wonder.title, route: rumor.route })
 
 task show_what_was_chosen {
   restart on target.seed, target.star, target.planet
@@ -37,4 +42,4 @@ pub fn turn_to(page: DeskPage) {
   @considered = none
 }
 
-pub fn consider(wonder: Wonder?) { @considered = wonder }
+pub fn consider(title: Text?) { @considered = title }

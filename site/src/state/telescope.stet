@@ -11,7 +11,7 @@ import ../rules/route { Route }
 import ../rules/square { Point }
 import ../rules/star { Star }
 import ./animation { animate }
-import ./desk
+import ./desk { Lead }
 import ./target
 
 const neighborhood_span = 42.0
@@ -35,6 +35,9 @@ pub live settled = Camera { ..@camera, shot: @destination else @camera.shot }
 pub live starfield = Starfield(target.galaxy, @camera)
 pub live bodies: List<Body> = if target.star is some(star) { bodies_of(star) } else { [] }
 live chosen_body: Body? = @bodies.first_where(body => body.planet == target.planet)
+
+// The map shows these leads' stars too, however faint they are.
+pub live circled: List<Lead> = if @camera.shot.span < 300.0 { desk.leads } else { [] }
 
 // The region that the census is about.
 pub live region = target.galaxy.region(@settled.central_square())
@@ -108,7 +111,14 @@ pub action glide_to(shot: Shot) {
 
 // `reach` is in pixels.
 pub fn star_near(pixel: Pixel, reach: F64) -> Star? {
-  @starfield.star_near(target.galaxy, @camera, pixel, reach)
+  var stars = @circled.map(lead => lead.route.end())
+  stars.retain(star => gap_to(star, pixel) <= reach)
+  if @starfield.star_near(target.galaxy, @camera, pixel, reach) is some(star) { stars.push(star) }
+  stars.min_by(star => gap_to(star, pixel))
+}
+
+fn gap_to(star: Star, pixel: Pixel) -> F64 {
+  @camera.pixel_of(star.position()).distance_to(pixel)
 }
 
 pub fn body_near(pixel: Pixel, reach: F64) -> Body? {
