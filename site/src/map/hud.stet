@@ -1,8 +1,9 @@
 // The controls that lie over the map.
 import icons { Icon }
 import extra/zoomable/buttons { Buttons }
-import ../panel/wording { counted, rounded }
+import ../panel/wording { counted }
 import ../rules/address { Place }
+import ../rules/rounding { rounded }
 import ../state/ship
 import ../state/target
 import ../state/telescope { Level }

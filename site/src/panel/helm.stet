@@ -2,11 +2,12 @@
 import icons { Icon }
 import widgets/dialog
 import ../rules/address { Place }
+import ../rules/rounding { rounded }
 import ../rules/route { jump_light_years }
 import ../rules/search { plotting_light_years }
 import ../rules/star { Star }
 import ../state/ship
-import ./wording { rounded, trip }
+import ./wording { trip }
 
 pub view Helm(star: Star, goal: Place) {
   live distance = ship.star.position().light_years_to(star.position())

@@ -1,6 +1,7 @@
 import icons { Icon }
 import ../rules/address { Place }
 import ../rules/planet { Planet }
+import ../rules/rounding { rounded }
 import ../rules/star { Star }
 import ../rules/wonder { wonders_of }
 import ../state/logbook
@@ -11,7 +12,7 @@ import ./facts { Fact }
 import ./helm { Helm }
 import ./naming { Naming }
 import ./sharing { ShareButton }
-import ./wording { celsius, length_of_time, rounded }
+import ./wording { celsius, length_of_time }
 
 pub view PlanetCard(star: Star, planet: Planet) {
   <div class="title">

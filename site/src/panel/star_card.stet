@@ -1,6 +1,7 @@
 import icons { Icon }
 import ../rules/address { Place }
 import ../rules/planet { Planet }
+import ../rules/rounding { rounded }
 import ../rules/star { Star }
 import ../state/logbook
 import ../state/target
@@ -9,7 +10,7 @@ import ./facts { Fact }
 import ./helm { Helm }
 import ./portrait { Portrait }
 import ./sharing { ShareButton }
-import ./wording { celsius, counted, rounded }
+import ./wording { celsius, counted }
 
 pub view StarCard(star: Star, planets: [Planet]) {
   live nature = star.nature()

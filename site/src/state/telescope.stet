@@ -117,9 +117,7 @@ pub fn star_near(pixel: Pixel, reach: F64) -> Star? {
   stars.min_by(star => gap_to(star, pixel))
 }
 
-fn gap_to(star: Star, pixel: Pixel) -> F64 {
-  @camera.pixel_of(star.position()).distance_to(pixel)
-}
+fn gap_to(star: Star, pixel: Pixel) -> F64 { @camera.pixel_of(star.position()).distance_to(pixel) }
 
 pub fn body_near(pixel: Pixel, reach: F64) -> Body? {
   body = try @bodies.min_by(body => body.gap_to(@camera, pixel))
