@@ -56,3 +56,30 @@ pub fn restore(tab: BrowserTab, file: [u8]) {
   tab.type(css("input[type=file]"), "copy.json")
   wait(100ms)
 }
+
+// Fills in those fields of the Wishes page, by their labels.
+pub fn wish_for(tab: BrowserTab, fields: [(Str, Str)]) {
+  tab.click("Wishes")
+  for (label, text) in fields { tab.type(label, text) }
+}
+
+pub fn seek(tab: BrowserTab, fields: [(Str, Str)]) {
+  wish_for(tab, fields)
+  tab.click("Seek")
+  wait(100ms)
+}
+
+pub const ringed_ocean: [(Str, Str); 2] = [("World", "Ocean world"), ("Rings", "With rings")]
+
+pub const like_home: [(Str, Str); 6] = [
+  ("World", "World of land and sea"), ("Star", "Yellow sun"), ("Rings", "With rings"),
+  ("Least temperature", "10"), ("Most temperature", "25"), ("Least moons", "1"),
+]
+
+// Each offer's address and jumps, as in "Nede Lexe 123 e (4)".
+pub fn offers(tab: BrowserTab) -> List<Text> {
+  (addresses, trips) = (tab.texts(css(".offers strong")), tab.texts(css(".offers small:last-child")))
+  List.filled_by(addresses.size, row => "{addresses[row]} ({trips[row].cut(' ').0})")
+}
+
+pub fn search_report(tab: BrowserTab) -> Text { tab.texts(css(".offers [role=status]")).join("") }

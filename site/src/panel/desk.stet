@@ -4,6 +4,7 @@ import ../state/target
 import ./eyepiece { Eyepiece }
 import ./logbook_page { LogbookPage }
 import ./rumors { Rumors }
+import ./wishes_page { WishesPage }
 
 // The children are buttons, which go beside the tabs.
 pub view Desk(children: view()) {
@@ -29,6 +30,7 @@ pub view Desk(children: view()) {
       match desk.page {
         :telescope => <Eyepiece/>
         :rumors => <Rumors/>
+        :wishes => <WishesPage/>
         :logbook => <LogbookPage/>
       }
     </tabs.Panel>

@@ -8,6 +8,7 @@ import ./target
 pub table DeskPage | label: Str {
   telescope        | "Telescope"
   rumors           | "Rumors"
+  wishes           | "Wishes"
   logbook          | "Logbook"
 }
 
@@ -19,7 +20,7 @@ pub data Lead { title: Text, route: Route }
 // The title of the lead that the pointer or the focus is on.
 pub var considered: Text? = none
 
-live named = logbook.discoveries.map(discovery => discovery.planet.place)
+pub live named = logbook.discoveries.map(discovery => discovery.planet.place)
 
 // The desk searches only while it's open and the ship is still. Wonders that are new come first.
 pub live rumors: List<Rumor> = if @page == :rumors and ship.flight is none {
