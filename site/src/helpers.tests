@@ -78,7 +78,8 @@ pub const like_home: [(Str, Str); 6] = [
 
 // Each offer's address and jumps, as in "Nede Lexe 123 e (4)".
 pub fn offers(tab: BrowserTab) -> List<Text> {
-  (addresses, trips) = (tab.texts(css(".offers strong")), tab.texts(css(".offers small:last-child")))
+  (addresses, trips) =
+    (tab.texts(css(".offers strong")), tab.texts(css(".offers small:last-child")))
   List.filled_by(addresses.size, row => "{addresses[row]} ({trips[row].cut(' ').0})")
 }
 

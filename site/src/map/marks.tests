@@ -1,8 +1,11 @@
 import test_tabs { BrowserTab, css, wait }
-import ../helpers { click_sky, heading, name_world, open_still, sky, star_named }
+import ../helpers {
+  click_sky, heading, name_world, open_still, ringed_ocean, seek, sky, star_named,
+}
 import ../rules/galaxy { Galaxy }
 import ../rules/rumor { gather_rumors }
-import ./camera { Shot }
+import ../rules/square { Point }
+import ./camera { Shot, galaxy_shot }
 
 with test_tabs
 
@@ -72,4 +75,47 @@ test "at Raba Baba 1, every rumor's circle has its star and its number" {
   pixel = Camera { shot, width: 600.0, height: 500.0 }.pixel_of(pulsar.position())
   click_sky(tab, pixel.x, pixel.y)
   expect heading(tab) == pulsar.name()
+}
+
+test "offers are circled while their page is open, with the route of the one that's pointed at" {
+  set_time_limit(3m)
+  stars = ["Lexe 17", "Lexe 241", "Lexe 241", "Lexe 103", "Lexe 103"].map(
+    name => star_named("Nede {name}")
+  )
+  home = star_named("Nede Lexe 73").position()
+  tab = open_still(address: "/?at=nede-lexe-73")
+  tab.click("Neighborhood")
+  seek(tab, [("Least size", "3")])
+  shot = Shot.of(home, 42.0)
+  expect are_circled(tab, shot, stars) and tab.texts(css(".numeral")) == ["1", "2", "3", "4", "5"]
+
+  far = stars[4].position()
+  halfway = Camera { shot, width: 600.0, height: 500.0 }.pixel_of(Point {
+    x: (home.x + far.x) / 2,
+    y: (home.y + far.y) / 2,
+  })
+
+  // The list has scrolled in under the pointer, so that's moved off it.
+  tab.hover("Wishes")
+  wait(100ms)
+  expect not is_gold_near(tab, halfway.x, halfway.y)
+  tab.hover("Chase: Nede Lexe 103 f")
+  wait(100ms)
+  expect is_gold_near(tab, halfway.x, halfway.y)
+  tab.click("Logbook")
+  wait(100ms)
+  expect not are_circled(tab, shot, stars)
+}
+
+test "offers are circled from any height, and can be brought into view" {
+  set_time_limit(3m)
+  tab = open_still()
+  seek(tab, ringed_ocean)
+  stars = ["Lexe 123", "Lexe 174", "Leve 318", "Levi 321", "Lese 105"].map(
+    name => star_named("Nede {name}")
+  )
+  expect are_circled(tab, galaxy_shot, stars)
+  tab.click("Show on the map")
+  expect tab.texts(css("nav [aria-current]")) == ["Neighborhood"]
+    and heading(tab) == "Wish for a world"
 }

@@ -1,7 +1,10 @@
 // What has come of the wish that's being sought.
 import browser
+import icons { Icon }
 import ../rules/offer { Findings, Offer, most_offers, most_systems }
+import ../state/desk
 import ../state/ship
+import ../state/telescope
 import ../state/wishes
 import ./portrait { Portrait }
 import ./wording { counted, trip }
@@ -14,7 +17,19 @@ pub view Offers() {
     on.mount={element.scroll_into_view(block: :nearest)}
   >
     if wishes.findings is some(found) {
-      <p class="muted" role="status">{report(found)}</p>
+      <div class="title">
+        <p class="muted" role="status">{report(found)}</p>
+        if not found.offers.is_empty() {
+          <button
+            class="ghost icon"
+            aria-label="Show on the map"
+            data-tip="Show on the map"
+            on.click={telescope.look_over_leads()}
+          >
+            <Icon name={icons.map}/>
+          </button>
+        }
+      </div>
       <ul class="tiles">
         for index, offer in found.offers key offer.planet.place {
           <OfferTile number={index + 1} offer={offer}/>
@@ -39,7 +54,13 @@ fn report(found: Findings) -> Text {
 view OfferTile(number: Int, offer: Offer) {
   live address = offer.planet.place.text()
 
-  <li class="tile">
+  <li
+    class="tile"
+    on.pointerenter={desk.consider(@address)}
+    on.pointerleave={desk.consider(none)}
+    on.focusin={desk.consider(@address)}
+    on.focusout={desk.consider(none)}
+  >
     <span class="numeral">"{number}"</span>
     <Portrait planet={offer.planet}/>
     <span class="lines">

@@ -4,6 +4,7 @@ import ../rules/rumor { Rumor, gather_rumors }
 import ./logbook
 import ./ship
 import ./target
+import ./wishes
 
 pub table DeskPage | label: Str {
   telescope        | "Telescope"
@@ -30,7 +31,11 @@ pub live rumors: List<Rumor> = if @page == :rumors and ship.flight is none {
   []
 }
 
-pub live leads = @rumors.map(rumor => Lead { title: rumor.wonder.title, route: rumor.route })
+pub live leads: List<Lead> = if @page == :wishes and wishes.findings is some(found) {
+  found.offers.map(offer => Lead { title: offer.planet.place.text(), route: offer.route })
+} else {
+  @rumors.map(rumor => Lead { title: rumor.wonder.title, route: rumor.route })
+}
 
 task show_what_was_chosen {
   restart on target.seed, target.star, target.planet

@@ -8,7 +8,7 @@ import ../map/starfield { Starfield }
 import ../rules/address { Place }
 import ../rules/curves { ease }
 import ../rules/route { Route }
-import ../rules/square { Point }
+import ../rules/square { Point, light_years }
 import ../rules/star { Star }
 import ./animation { animate }
 import ./desk { Lead }
@@ -36,8 +36,13 @@ pub live starfield = Starfield(target.galaxy, @camera)
 pub live bodies: List<Body> = if target.star is some(star) { bodies_of(star) } else { [] }
 live chosen_body: Body? = @bodies.first_where(body => body.planet == target.planet)
 
-// The map shows these leads' stars too, however faint they are.
-pub live circled: List<Lead> = if @camera.shot.span < 300.0 { desk.leads } else { [] }
+// The map shows these leads' stars too, however faint they are. Rumors are all close to the ship,
+// but an offer may be any distance away.
+pub live circled: List<Lead> = if @camera.shot.span < 300.0 or desk.page == :wishes {
+  desk.leads
+} else {
+  []
+}
 
 // The region that the census is about.
 pub live region = target.galaxy.region(@settled.central_square())
@@ -83,6 +88,19 @@ pub fn look_along(route: Route) {
   middle = Point { x: (start.x + end.x) / 2, y: (start.y + end.y) / 2 }
   farthest = route.stars.map(star => star.position().light_years_to(middle)).max() else 0.0
   glide_to(Shot.of(middle, 16.0 + 2.3 * farthest))
+}
+
+// Shows all of the desk's leads, and the ways to them.
+pub fn look_over_leads() {
+  points = desk.leads.flat_map(lead => lead.route.stars.map(star => star.position()))
+  (some(west), some(east), some(north), some(south)) = (
+    points.map(point => point.x).min(),
+    points.map(point => point.x).max(),
+    points.map(point => point.y).min(),
+    points.map(point => point.y).max(),
+  ) else return
+  middle = Point { x: (west + east) / 2, y: (north + south) / 2 }
+  glide_to(Shot.of(middle, 16.0 + 1.4 * light_years(max(east - west, south - north))))
 }
 
 pub fn steer(motion: Motion) {

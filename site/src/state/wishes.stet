@@ -43,6 +43,7 @@ task search {
   restart on @question
 
   @answer = none
+  if desk.page == :wishes { desk.consider(none) }
   asked = @question else return
   await until desk.page == :wishes
   galaxy = target.galaxy
