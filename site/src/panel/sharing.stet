@@ -2,6 +2,8 @@ import browser
 import icons { Icon }
 import widgets/toasts
 import ../rules/address { Place }
+import ../rules/wish { Wish }
+import ../rules/wish_code { write_code }
 import ../state/logbook
 import ../state/target
 
@@ -36,9 +38,17 @@ fn copy_link(place: Place) {
     target.link_to(target.seed, place)
   }
 
+  await copy_address(query, place.text())
+}
+
+pub fn copy_wish_link(wish: Wish) {
+  await copy_address("{target.link_to(target.seed, none)}&wish={write_code(wish)}", "this wish")
+}
+
+fn copy_address(query: Str, subject: Str) {
   link = "{window.location.origin}{window.location.pathname}{query}"
   if await Copier.write(link) is :copied {
-    toasts.show("A link to {place.text()} has been copied.", kind: :success)
+    toasts.show("A link to {subject} has been copied.", kind: :success)
   } else {
     toasts.show(
       "This browser wouldn't copy the link, so here it is: {link}",

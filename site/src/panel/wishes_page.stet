@@ -1,15 +1,20 @@
+import icons { Icon }
 import ../rules/climate { WorldKind }
 import ../rules/star { StarKind }
 import ../rules/wish { Field, Figure, Problem }
 import ../state/ship
 import ../state/wishes
 import ./offers { Offers }
+import ./sharing { copy_wish_link }
 
 pub view WishesPage() {
   <hgroup>
     <p class="eyebrow">"Sought from {ship.star.name()}"</p>
     <h2>"Wish for a world"</h2>
   </hgroup>
+  if wishes.is_link_unreadable {
+    <p class="alert warning" role="alert">"This page can't read the wish in that link."</p>
+  }
   <form on.submit={wishes.seek()}>
     <div class="fields">
       <Choice label="Star" field={:star}>
@@ -41,6 +46,13 @@ pub view WishesPage() {
     }
     <div class="row">
       <button class="primary">"Seek"</button>
+      <button
+        type="button"
+        on.click={if wishes.checked() is some(wish) { await copy_wish_link(wish) }}
+      >
+        <Icon name={icons.link}/>
+        "Copy link"
+      </button>
     </div>
   </form>
   if wishes.sought is not none { <Offers/> }

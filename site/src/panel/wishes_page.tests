@@ -143,3 +143,50 @@ test "nothing is offered while the ship flies, or from the galaxy that it has le
   wait(1s)
   expect offers(tab).size == 5 and offers(tab).all(offer => offer.starts_with("Remo"))
 }
+
+test "a link seeks its wish from the receiver's own ship, and moves nothing" {
+  set_time_limit(5m)
+  sender = open_still(address: "/?at=nede-lexe-333-c")
+  sender.click(css("button", showing: "Fly here"))
+  wish_for(sender, like_home)
+  sender.click("Copy link")
+  query = "?{(sender.copied() else "").cut('?').1 else ""}"
+  expect query
+    == "?galaxy=quiet&wish=world:temperate,star:yellow_sun,rings:yes,"
+      + "least_temperature:10,most_temperature:25,least_moons:1"
+
+  tab = open_still(address: "/{query}", browser: "fresh")
+  wait(1s)
+  expect offers(tab) == ["Nede Layo 79 f (17)"] and problem(tab) == ""
+  expect search_report(tab).starts_with("Asked 51,218 systems, out to 53 jumps.")
+  expect tab.value("Star") == "yellow_sun" and tab.value("Most temperature") == "25"
+  expect ship_status(tab) == ["At Nede Lexe 73", "0 jumps, 0 light years"]
+
+  for damaged in [query.replace("yellow_sun", "green_sun"), "?wish=", "?wish=rings:yes,%ff"] {
+    tab.visit("/{damaged}")
+    wait(1s)
+    expect problem(tab) == "This page can't read the wish in that link."
+    expect offers(tab) == [] and search_report(tab) == "" and tab.value("Rings") == ""
+  }
+
+  seek(tab, ringed_ocean)
+  expect offers(tab) == from_home and problem(tab) == ""
+}
+
+test "Back returns to a link's wish, unless that has been edited" {
+  set_time_limit(3m)
+  tab = open_still(address: "/?galaxy=quiet&wish=world:ocean,rings:yes")
+  wait(1s)
+  tab.click("Chase: Nede Lexe 123 e")
+  expect heading(tab) == "Nede Lexe 123 e"
+  tab.back()
+  wait(1s)
+  expect offers(tab) == from_the_first
+
+  tab.type("Least moons", "1")
+  expect heading(tab) == "Wish for a world" and tab.address() == "/?galaxy=quiet"
+  tab.click("System")
+  tab.back()
+  tab.click("Wishes")
+  expect tab.value("Least moons") == "1"
+}

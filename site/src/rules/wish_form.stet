@@ -32,7 +32,7 @@ pub fn read_form(form: Form) -> Wish fails Problem {
   Wish.of(conditions)
 }
 
-fn is_blank(text: Str) -> Bool { unicode.trim(text) == "" }
+pub fn is_blank(text: Str) -> Bool { unicode.trim(text) == "" }
 
 fn read_condition(field: Field, text: Str) -> Condition? {
   match field {
@@ -58,4 +58,18 @@ fn read_number(typed: Str) -> F64? {
   digits = whole.replace(",", "")
   if digits != whole and digits.to_int()?.with_commas() != whole { return none }
   if decimals is some(rest) { "{digits}.{rest}".to_float() } else { digits.to_float() }
+}
+
+// The form that gives this wish.
+pub fn form_of(wish: Wish) -> Form { Map.of(wish.conditions, write_condition) }
+
+fn write_condition(condition: Condition) -> (Field, Text) {
+  match condition {
+    :star(kind) => (:star, kind.name)
+    :world(kind) => (:world, kind.name)
+    :rings(has_rings) => (:rings, if has_rings { "yes" } else { "no" })
+    :sunsets(has_sunsets) => (:sunsets, if has_sunsets { "yes" } else { "no" })
+    :least(figure, least) => (:least(figure), least.without_exponent())
+    :most(figure, most) => (:most(figure), most.without_exponent())
+  }
 }

@@ -40,7 +40,7 @@ pub live leads: List<Lead> = if @page == :wishes and wishes.findings is some(fou
 task show_what_was_chosen {
   restart on target.seed, target.star, target.planet
 
-  @page = :telescope
+  if target.wish_code is none { @page = :telescope }
 }
 
 pub fn turn_to(page: DeskPage) {

@@ -21,6 +21,9 @@ pub live planet: Planet? = @planets.first_where(planet => planet.place == @place
 // A shared link may carry the name that its sender gave the planet.
 pub live senders_name = read_name(router.query("name") else "")
 
+// Or it may carry a wish.
+pub live wish_code = router.query("wish")
+
 // Whether the address asks for a star or a planet that isn't there.
 pub live is_missing = if @place?.orbit is none {
   @asked != "" and @star is none
@@ -39,6 +42,10 @@ pub fn choose(place: Place?) {
 // The same, but as a step that the Back button undoes.
 pub fn step_to(place: Place) {
   if place.slug() != @asked { router.step(link_to(@seed, place)) }
+}
+
+pub fn drop_wish() {
+  if @wish_code is not none { router.replace(link_to(@seed, @place)) }
 }
 
 pub fn leave_planet() {

@@ -4,7 +4,8 @@ import ../rules/address { Place }
 import ../rules/offer { Findings, find_offers }
 import ../rules/star { Star }
 import ../rules/wish { Field, Problem, Wish }
-import ../rules/wish_form { Form, read_form }
+import ../rules/wish_code { read_code }
+import ../rules/wish_form { Form, form_of, read_form }
 import ./desk
 import ./logbook
 import ./ship
@@ -52,10 +53,30 @@ task search {
   @answer = (asked, found)
 }
 
+task follow_link {
+  restart on target.seed, target.wish_code
+
+  code = target.wish_code else return
+  load(read_code(code))
+  desk.turn_to(:wishes)
+}
+
+pub live is_link_unreadable = target.wish_code is some(code) and read_code(code) is none
+
+// Puts a wish in the form and seeks it, or else empties the form.
+fn load(wish: Wish?) {
+  @form = wish.map(form_of) else Form()
+  @sought = wish
+  @problem = none
+}
+
 pub fn fill_in(field: Field, text: Str) {
   @form[field] = text
   @sought = none
   @problem = none
+
+  // Otherwise Back would bring the link's wish back over this one.
+  target.drop_wish()
 }
 
 // The form's wish. If there's none, the form says why.
