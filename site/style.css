@@ -45,7 +45,15 @@ body { margin: 0; background: var(--space); }
   border-bottom: 1px solid var(--border);
 }
 
-.desk [role="tablist"] { flex: 1; border: 0; box-shadow: none; }
+/* The tabs close up on a narrow desk. */
+.desk [role="tablist"] {
+  flex: 0 1 17.5rem;
+  justify-content: space-between;
+  gap: 4px;
+  margin-inline-end: auto;
+  border: 0;
+  box-shadow: none;
+}
 
 .page {
   display: grid;

@@ -32,7 +32,7 @@ test "on a phone, a newcomer gets from the first screen to a named world" {
   tab.tap("Go to your ship")
   tab.tap("Chase: A survivor")
   name_world(tab, "W".repeat(40))
-  for page in ["Telescope", "Rumors", "Logbook"] {
+  for page in ["Telescope", "Rumors", "Wishes", "Logbook"] {
     tab.tap(page)
     expect not tab.overflows_horizontally(css(".page"))
   }
@@ -65,5 +65,19 @@ test "on a phone, the longest words that people write don't push the desk sidewa
     }
 
     expect tab.has_text(css(".page"), word)
+  }
+}
+
+test "on a small phone, upright or on its side, all four tabs and a wish's page fit the desk" {
+  set_time_limit(2m)
+  tab = open_still(address: "/?wish=world:temperate")
+  tab.type("Title", "W".repeat(40))
+  tab.click("Save")
+  wait(100ms)
+  expect tab.count(css(".offers li")) == 5 and tab.count(css(".saved li")) == 1
+  for (width, height) in [(320, 640), (667, 375)] {
+    tab.resize(width, height)
+    expect not tab.overflows_horizontally(css("[role=tablist]"))
+    expect not tab.overflows_horizontally(css(".page"))
   }
 }

@@ -6,6 +6,9 @@
 
 .wonder strong { color: var(--gold); }
 
+.granted { display: flex; flex-wrap: wrap; gap: 6px; padding: 4px 0 0; list-style: none; }
+.granted li { margin: 0; padding: 4px 10px; background: var(--card); border-radius: var(--radius); }
+
 .shares {
   display: grid;
   grid-template-columns: 3rem 1fr;

@@ -5,6 +5,7 @@ import ../rules/rounding { rounded }
 import ../rules/star { Star }
 import ../rules/wonder { wonders_of }
 import ../state/logbook
+import ../state/saved_wishes
 import ../state/ship
 import ../state/target
 import ../state/telescope
@@ -41,6 +42,7 @@ pub view PlanetCard(star: Star, planet: Planet) {
   }
   <Helm star={star} goal={planet.place}/>
   <Naming planet={planet} is_ship_here={ship.is_at(star)}/>
+  <WishesMet star={star} planet={planet}/>
   <p>{explain(planet)}</p>
   if planet.climate.surface is some(ground) {
     <dl class="shares">
@@ -51,6 +53,19 @@ pub view PlanetCard(star: Star, planet: Planet) {
     </dl>
   }
   <Figures planet={planet}/>
+}
+
+view WishesMet(star: Star, planet: Planet) {
+  live met = saved_wishes.all.filter(saved => saved.wish.is_met_by(star.nature().kind, planet))
+
+  if not @met.is_empty() {
+    <div>
+      <h3 class="eyebrow">"Your wishes that it meets"</h3>
+      <ul class="granted">
+        for saved in @met { <li>{saved.title}</li> }
+      </ul>
+    </div>
+  }
 }
 
 view Share(label: Str, percent: Int, color: Literal) {

@@ -6,6 +6,7 @@ import ../state/ship
 import ../state/wishes
 import ./offers { Offers }
 import ./sharing { copy_wish_link }
+import ./wish_list { WishList }
 
 pub view WishesPage() {
   <hgroup>
@@ -56,6 +57,7 @@ pub view WishesPage() {
     </div>
   </form>
   if wishes.sought is not none { <Offers/> }
+  <WishList/>
 }
 
 view Choice(label: Str, field: Field, children: view()) {

@@ -44,6 +44,7 @@ pub fn step_to(place: Place) {
   if place.slug() != @asked { router.step(link_to(@seed, place)) }
 }
 
+// Once the form has another wish, Back or a reload mustn't bring the link's back over it.
 pub fn drop_wish() {
   if @wish_code is not none { router.replace(link_to(@seed, @place)) }
 }

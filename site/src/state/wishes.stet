@@ -64,18 +64,21 @@ task follow_link {
 pub live is_link_unreadable = target.wish_code is some(code) and read_code(code) is none
 
 // Puts a wish in the form and seeks it, or else empties the form.
-fn load(wish: Wish?) {
+fn load(take wish: Wish?) {
   @form = wish.map(form_of) else Form()
   @sought = wish
   @problem = none
+}
+
+pub fn open(wish: Wish) {
+  load(wish)
+  target.drop_wish()
 }
 
 pub fn fill_in(field: Field, text: Str) {
   @form[field] = text
   @sought = none
   @problem = none
-
-  // Otherwise Back would bring the link's wish back over this one.
   target.drop_wish()
 }
 
