@@ -1,5 +1,6 @@
 import ../helpers { star_named }
 import ./address { Address }
+import ./star { star_at }
 import ./helpers as samples { brightest, fewest_jumps, surroundings }
 import ./wish { Condition }
 

@@ -58,8 +58,10 @@ spec fn entries_for(frontier: Heap<(F64, Int)>, index: Int) -> Int {
 spec fn lead_back(stops: [Stop]) -> Bool {
   every index, stop in stops {
     match stop.came_from {
-      some(earlier) => 0 <= earlier < index and can_jump(stops[earlier].star, stop.star)
-      none => index == 0
+      some(earlier) => 0 <= earlier < index
+        and can_jump(stops[earlier].star, stop.star)
+        and stop.jumps == stops[earlier].jumps + 1
+      none => index == 0 and stop.jumps == 0
     }
   }
 }
@@ -133,9 +135,11 @@ pub fn Search.route_to(self, stop: Stop) -> Route? {
     route.sets_out_from(@unreached.galaxy, @start.address) and identical(route.end(), stop.star)
   }
 
+  claim if result is some(route) { route.jumps() == stop.jumps }
+
   var backward: List<Star> = [stop.star], current = stop
   while current.came_from is some(index) {
-    invariant @has(current)
+    invariant @has(current) and backward.size - 1 + current.jumps == stop.jumps
     invariant backward.size >= 1
       and identical(backward[0], stop.star)
       and identical(backward[backward.size - 1], current.star)
@@ -276,6 +280,7 @@ fn add_stops(
     identical(stops[index].star, stars[index - before]) and stops[index].came_from == came_from
   }
 
+  claim every index in before..stops.size { stops[index].jumps == stops[came_from].jumps + 1 }
   claim every star: Star {
     stops_at(stops, star) == stops_at(old stops, star) + copies(stars, star)
   }
@@ -306,7 +311,7 @@ proof fn is_the_only_stop_at_its_star(stops: [Stop], index: Int) {
 }
 
 // A route never leaves stars that are cut off, or enters them.
-proof fn stays_among(galaxy: Galaxy, stars: [Star], route: Route, stop: Int) {
+pub proof fn stays_among(galaxy: Galaxy, stars: [Star], route: Route, stop: Int) {
   require is_cut_off(galaxy, stars)
   require 0 <= stop < route.stars.size and every star in route.stars { star.is_in(galaxy) }
   claim (copies(stars, route.stars[stop]) > 0) == (copies(stars, route.stars[0]) > 0)

@@ -1,8 +1,9 @@
 // The wish that's in the form, and the search for it.
 import worker
-import ../rules/address { Place }
+import ../rules/address { Address, Place }
+import ../rules/galaxy { Galaxy }
 import ../rules/offer { Findings, find_offers }
-import ../rules/star { Star }
+import ../rules/star { star_at }
 import ../rules/wish { Field, Problem, Wish }
 import ../rules/wish_code { read_code }
 import ../rules/wish_form { Form, form_of, read_form }
@@ -20,12 +21,12 @@ pub var problem: Problem? = none
 pub var sought: Wish? = none
 
 // All that the offers depend on.
-data Question { wish: Wish, seed: Text, ship: Star, named: Set<Place> }
+data Question { wish: Wish, seed: Text, ship: Address, named: Set<Place> }
 
 live question: Question? = if @sought is some(wish)
     and ship.flight is none
     and not logbook.is_loading {
-  Question { wish, seed: target.seed, ship: ship.star, named: Set.of(desk.named) }
+  Question { wish, seed: target.seed, ship: ship.star.address, named: Set.of(desk.named) }
 } else {
   none
 }
@@ -48,9 +49,13 @@ task search {
   asked = @question else return
   await until desk.page == :wishes
   galaxy = target.galaxy
-  found = await worker.run(() => find_offers(galaxy, asked.ship, asked.wish, asked.named))
-    else find_offers(galaxy, asked.ship, asked.wish, asked.named)
+  found = await worker.run(() => asked.answer_in(galaxy)) else asked.answer_in(galaxy)
   @answer = (asked, found)
+}
+
+fn Question.answer_in(self, galaxy: Galaxy) -> Findings {
+  start = star_at(galaxy, @ship) else panic("the ship is always at a star")
+  find_offers(galaxy, start, @wish, @named)
 }
 
 task follow_link {
