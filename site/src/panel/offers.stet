@@ -51,7 +51,7 @@ fn report(found: Findings) -> Text {
   "{asked} The search {why}, and found {haul}."
 }
 
-view OfferTile(number: Int, offer: Offer) {
+pub view OfferTile(number: Int, offer: Offer) {
   live address = offer.planet.place.text()
 
   <li

@@ -2,13 +2,18 @@ import icons { Icon }
 import ../rules/climate { WorldKind }
 import ../rules/star { StarKind }
 import ../rules/wish { Field, Figure, Problem }
+import ../state/saved_wishes
 import ../state/ship
 import ../state/wishes
-import ./offers { Offers }
+import ./offers { OfferTile, Offers }
 import ./sharing { copy_wish_link }
 import ./wish_list { WishList }
 
 pub view WishesPage() {
+  // Wishing changes no logbook entry, and only Chase moves the ship.
+  claim never uses Storage except [saved_wishes.save, saved_wishes.remove, ship.fly]
+  claim never uses ship.fly except [OfferTile]
+
   <hgroup>
     <p class="eyebrow">"Sought from {ship.star.name()}"</p>
     <h2>"Wish for a world"</h2>

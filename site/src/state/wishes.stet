@@ -44,6 +44,8 @@ pub live findings: Findings? = if @answer is some((asked, found)) and asked == @
 task search {
   restart on @question
 
+  claim never uses Storage
+
   @answer = none
   if desk.page == :wishes { desk.consider(none) }
   asked = @question else return
@@ -60,6 +62,8 @@ fn Question.answer_in(self, galaxy: Galaxy) -> Findings {
 
 task follow_link {
   restart on target.seed, target.wish_code
+
+  claim never uses Storage
 
   code = target.wish_code else return
   load(read_code(code))
