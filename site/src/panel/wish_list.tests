@@ -99,3 +99,21 @@ test "a wish is removed, and Undo doesn't put it back over a newer one" {
   wait(100ms)
   expect titles(tab) == []
 }
+
+test "a world meets a wish for exactly the figures on its card" {
+  set_time_limit(3m)
+  slug = each("nede-lexe-17-f", "nede-lexe-305-d")
+  tab = open_still(address: "/?at={slug}")
+  (facts, shares) = (tab.texts(css(".facts dd")), tab.texts(css(".shares dd")))
+  shown = [
+    ("size", facts[2]), ("temperature", facts[3]), ("moons", facts[6]), ("ice", shares[0]),
+    ("sea", shares[1]), ("cloud", shares[3]),
+  ]
+  tab.click("Wishes")
+  for (figure, text) in shown {
+    for end in ["Least", "Most"] { tab.type("{end} {figure}", text.cut(' ').0.replace("%", "")) }
+  }
+
+  save_as(tab, "Just so")
+  expect met_at(tab, slug) == ["Just so"]
+}
