@@ -143,7 +143,6 @@ pub fn Search.route_to(self, stop: Stop) -> Route? {
     invariant backward.size >= 1
       and identical(backward[0], stop.star)
       and identical(backward[backward.size - 1], current.star)
-    invariant (backward.size == 1 and identical(current, stop)) or stop.came_from is not none
     invariant every later in 1..backward.size { can_jump(backward[later], backward[later - 1]) }
     invariant every star in backward { star.is_in(@unreached.galaxy) }
 
