@@ -21,6 +21,24 @@ pub fn three_entries() -> List<Entry> {
   ]
 }
 
+// Sixteen worlds, which were named a second apart in this order.
+pub fn havens_and_rocks() -> List<Entry> {
+  var entries: List<Entry> = [
+    Entry { ..entry_at("quiet", "Nede Lexe 333 c", "Haven", 1_000), note: "Bring a hat." },
+    entry_at("quiet", "Nede Lexe 232 c", "New Haven", 2_000),
+    entry_at("quiet", "Nede Lexe 123 e", "Éden", 3_000),
+    entry_at("quiet", "Nede Lexe 73 b", "Twin", 4_000),
+    entry_at("quiet", "Nede Lexe 73 c", "Twin", 5_000),
+    entry_at("amber", "Remo Dibi 51 b", "Haven", 6_000),
+  ]
+  rocks = ["73 d", "73 e", "73 f", "73 g", "73 h", "17 b", "17 c", "17 d", "17 e", "17 f"]
+  for index, rock in rocks {
+    entries.push(entry_at("quiet", "Nede Lexe {rock}", "Rock {index + 1}", 7_000 + 1_000 * index))
+  }
+
+  entries
+}
+
 pub fn brightest(galaxy: Galaxy, column: Int) -> Star {
   star_at(galaxy, Address { column, row: 2048, number: 1 }) else panic("the sector has stars")
 }
