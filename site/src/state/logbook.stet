@@ -2,7 +2,8 @@ import page
 import storage
 import widgets/toasts
 import ../rules/address { Place }
-import ../rules/entry { Entry, Name, World, discoveries_in, key_for }
+import ../rules/entry { Discovery, Entry, Name, World, discoveries_in, key_for }
+import ../rules/galaxy { Galaxy }
 import ../rules/planet { Planet }
 import ../rules/shelf { Sorting, entries_in, restored_key, sort_out }
 import ./target
@@ -23,6 +24,12 @@ pub live other_seeds = Set.of(@entries.values().map(entry => entry.seed))
   .keys()
   .filter(seed => seed != target.seed)
   .sorted()
+
+// The named worlds of any galaxy. Growing one is slow, so that's done only if it has some.
+pub fn discoveries_for(seed: Str) -> List<Discovery> {
+  if seed == target.seed { return @discoveries }
+  if @other_seeds.has(seed) { discoveries_in(Galaxy(seed), @entries.values()) } else { [] }
+}
 
 pub fn entry_for(place: Place) -> Entry? { @entries.get(World { seed: target.seed, place }) }
 

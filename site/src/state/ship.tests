@@ -59,7 +59,7 @@ test "leaving for another galaxy ends the flight, and doesn't move the ship that
   expect becomes_true(10s, () => tab.is_visible("Jump 2 of 4"))
   for seed in ["amber", "quiet"] {
     tab.click("Find a place")
-    tab.type("Address", "Nede Lexe 1")
+    tab.type("Address or name", "Nede Lexe 1")
     tab.type("Seed", seed)
     tab.click("Look there")
     wait(2s)
