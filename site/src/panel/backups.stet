@@ -3,7 +3,7 @@ import browser
 import icons { Icon }
 import uploads { FileButton }
 import ../rules/backup { Flaw, Refusal, write_backup }
-import ../rules/entry { longest_name }
+import ../rules/entry { Entry, longest_name }
 import ../rules/shelf { Sorting }
 import ../state/logbook
 import ../state/restoring
@@ -40,16 +40,39 @@ view Report(sorting: Sorting) {
     "{sorting.same.size.with_commas()} already here with the same name and note, "
     "{sorting.differing.size.with_commas()} differed and kept."
   </p>
-  if not sorting.differing.is_empty() {
-    <ul class="differences" tabindex="0" aria-label="What the file says instead">
-      for entry in sorting.differing key entry.world() row_height 48 {
+  if not sorting.differing.is_empty() { <Differences entries={sorting.differing}/> }
+}
+
+view Differences(entries: [Entry]) {
+  var is_cut_off = false
+
+  fn measure(list: HTMLElement) { @is_cut_off = list.scroll_height > list.client_height }
+
+  // Some browsers show no scroll bar until it's used, so the page says it in words.
+  <div class="differences">
+    if @is_cut_off {
+      <p>
+        "Scroll this list to see "
+        if entries.size == 1 {
+          "the rest."
+        } else {
+          "all {entries.size.with_commas()} differences."
+        }
+      </p>
+    }
+    <ul
+      tabindex="0"
+      aria-label="What the file says instead"
+      on.mount={ResizeObserver(_ => measure(element)).observe(element)}
+    >
+      for entry in entries key entry.world() row_height 48 {
         <li>
           "The file calls {entry.place().text()} in {entry.seed} “{entry.shown_name()}”, "
           if entry.note == "" { "with no note." } else { "with the note “{entry.note}”." }
         </li>
       }
     </ul>
-  }
+  </div>
 }
 
 view Problem(reason: Str) {

@@ -1,6 +1,6 @@
 import test_tabs { BrowserTab, css, role, wait }
 import ../helpers { heading, name_world, open_still, restore, ship_status, store_unseen_name }
-import ../rules/helpers as samples { entry_at, three_entries }
+import ../rules/helpers as samples { entry_at, havens_and_rocks, three_entries }
 
 with test_tabs
 
@@ -104,6 +104,33 @@ test "restoring again brings back what was removed, and keeps what was renamed" 
   tab.reload()
   tab.click("Logbook")
   expect names(tab) == ["Deep"]
+}
+
+test "a list of differences says so if it goes on, and scrolls to the last of them" {
+  set_time_limit(3m)
+  (tab, entries) = (fresh_logbook(), havens_and_rocks())
+  renamed = entries.map(entry => Entry { ..entry, name: "Other" })
+  for file in [entries, renamed[..2]] { restore(tab, write_backup(file)) }
+  expect tab.count(css(".differences li")) == 2 and tab.count(css(".differences p")) == 0
+
+  restore(tab, write_backup(renamed))
+  expect reports(tab, "0 worlds", 0, 16)
+  expect tab.texts(css(".differences p")) == ["Scroll this list to see all 16 differences."]
+  expect tab.bounding_box(css(".differences p")).y < tab.bounding_box(css(".differences ul")).y
+  var seen = Set<Text>()
+  for _ in 0..6 {
+    (list, rows) = (tab.bounding_box(css(".differences ul")), tab.texts(css(".differences li")))
+    for index, row in tab.bounding_boxes(css(".differences li")) {
+      if list.y <= row.y and row.y + row.height <= list.y + list.height + 1.0 {
+        seen.add(rows[index])
+      }
+    }
+
+    tab.scroll_by(css(".differences ul"), 0.0, 130.0)
+    wait(100ms)
+  }
+
+  expect seen.size == 16
 }
 
 test "a refused file changes nothing, and the page says why" {
