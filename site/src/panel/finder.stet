@@ -46,13 +46,7 @@ pub view Finder(on.close) {
 
   fn open(place: Place?) {
     on.close()
-    if @chosen_seed != target.seed {
-      router.push(target.link_to(@chosen_seed, place))
-    } else if place is some(known) {
-      telescope.visit(known)
-    } else {
-      telescope.zoom(0.0)
-    }
+    look_at(@chosen_seed, place)
   }
 
   <Dialog class="finder" aria-label="Find a place" on.close={on.close()}>
@@ -98,6 +92,19 @@ pub view Finder(on.close) {
       </footer>
     </form>
   </Dialog>
+}
+
+fn look_at(seed: Str, place: Place?) {
+  // Finding moves no ship and changes no logbook entry, and the browser's storage has both.
+  claim never uses Storage
+
+  if seed != target.seed {
+    router.push(target.link_to(seed, place))
+  } else if place is some(known) {
+    telescope.visit(known)
+  } else {
+    telescope.zoom(0.0)
+  }
 }
 
 // Stet's own Listbox would cover the Seed field and the buttons, and close when they're used.
