@@ -2,6 +2,7 @@
 // What the page does when the browser won't read what was saved. A page test can't refuse a read.
 import assert from "node:assert/strict"
 import { test } from "node:test"
+import { setTimeout as sleep } from "node:timers/promises"
 import { withChromium } from "./support/chromium.mjs"
 
 const haven = "/?galaxy=quiet&at=nede-lexe-73-f"
@@ -10,11 +11,12 @@ const noWishes = "Your saved wishes couldn't be read"
 
 // The logbook and the wishes are refused while `isRefusing` is true.
 const failing = isRefusing => `{
-  window.isRefusing = ${isRefusing}
+  Object.assign(window, { isRefusing: ${isRefusing}, refusals: 0 })
   const real = IDBDatabase.prototype.transaction
   IDBDatabase.prototype.transaction = function (...args) {
-    if (isRefusing) throw new DOMException("failed", "UnknownError")
-    return real.apply(this, args)
+    if (!isRefusing) return real.apply(this, args)
+    refusals += 1
+    throw new DOMException("failed", "UnknownError")
   }
 }`
 
@@ -45,11 +47,68 @@ async function saveHavenAndHome(browser) {
   await tab.type("Note", "precious")
   await tab.click("Save to logbook")
   await saveWish(tab, "Home", "3")
-  while (Object.keys(await records(tab)).length < 2);
+  await tab.until(async () => "wishes/Home" in await records(tab))
   return tab
 }
 
+// Every way to write over Haven or Home. The `first` steps are taken before the tab loses track of
+// them. Of the `rest`, it takes as many as the page still offers. A pair is a field and its text.
+const wish = ["Wishes", ["Least moons", "9"], ["Title", "Home"], "Save"]
+const attempts = {
+  "naming a world": { rest: [["Name", "Second"], "Save to logbook"] },
+  "saving a wish": { rest: wish },
+  "editing an entry": { first: ["Edit", ["Name", "Second"]], rest: ["Save to logbook"] },
+  "removing an entry": { first: [], rest: ["Remove"] },
+  "undoing an entry's removal": { first: ["Remove"], rest: ["Undo"] },
+  "agreeing to replace a wish": { first: wish, rest: ["Replace"] },
+  "removing a wish": { first: ["Wishes"], rest: ["Remove: Home"] },
+  "undoing a wish's removal": { first: ["Wishes", "Remove: Home"], rest: ["Undo"] },
+}
+
+const take = (tab, step) => Array.isArray(step) ? tab.type(...step) : tab.click(step)
+
+// Saves other words for Haven's world, and another wish as Home.
+async function changeBoth(tab) {
+  await tab.visit(haven)
+  await tab.until(`/In your logbook|Save to logbook/.test(document.body.innerText)`)
+  if (await tab.has("Edit")) await tab.click("Edit")
+  await tab.type("Name", "Harbor")
+  await tab.click("Save to logbook", "Wishes")
+  if (await tab.has("Remove: Home")) await tab.click("Remove: Home")
+  await saveWish(tab, "Home", "5")
+  await tab.until(async () => /moons:5/.test((await records(tab))["wishes/Home"]))
+}
+
 await withChromium(async freshBrowser => {
+  for (const [attempt, { first, rest }] of Object.entries(attempts)) {
+    await test(`what a tab couldn't read outlasts its ${attempt}`, async () => {
+      const browser = await freshBrowser()
+      const other = await saveHavenAndHome(browser)
+
+      // It's refused either as it opens, or later, as it hears of the other tab's saves.
+      const tab = await browser.open(haven, { prelude: failing(!first) })
+      if (first) {
+        await tab.shows("precious")
+        for (const step of first) await take(tab, step)
+        await records(tab)
+        await tab.run("isRefusing = true")
+        await changeBoth(other)
+      }
+
+      await tab.until("refusals >= 2")
+      await sleep(200)
+      await tab.run("isRefusing = false")
+      const before = await records(other)
+      for (const step of rest) {
+        if (await tab.has([step].flat()[0])) await take(tab, step)
+        await sleep(100)
+      }
+
+      assert.deepEqual(await records(tab), before)
+      await browser.close()
+    })
+  }
+
   await test("a page that couldn't read the logbook or the wishes says so, and offers no form", async () => {
     const browser = await freshBrowser()
     const first = await saveHavenAndHome(browser)

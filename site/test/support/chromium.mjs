@@ -92,8 +92,10 @@ class Tab {
     return answer.result.value
   }
 
+  // The condition is an expression for the page, or else a function.
   async until(condition) {
-    for (const end = Date.now() + 30_000; !await this.run(`!!(${condition})`); await sleep(50)) {
+    const holds = typeof condition === "string" ? () => this.run(`!!(${condition})`) : condition
+    for (const end = Date.now() + 30_000; !await holds(); await sleep(50)) {
       if (Date.now() > end) throw Error(`Never true: ${condition}\n${await this.text()}`)
     }
   }
