@@ -7,6 +7,7 @@ import ../state/telescope
 import ./backups { Backups }
 import ./portrait { Portrait }
 import ./sharing { ShareButton }
+import ./unread { Unread }
 import ./wording { counted }
 
 pub view LogbookPage() {
@@ -14,9 +15,20 @@ pub view LogbookPage() {
     <p class="eyebrow">
       "Your logbook for the galaxy " <span class="seed">"“{target.seed}”"</span>
     </p>
-    <h2>"{counted(logbook.discoveries.size, "world")} named"</h2>
+    if logbook.is_complete {
+      <h2>"{counted(logbook.discoveries.size, "world")} named"</h2>
+    }
   </hgroup>
+  if logbook.is_loading {
+    <p class="muted">"Opening your logbook…"</p>
+  } else if logbook.is_refused {
+    <Unread what="Your logbook" meanwhile="it can't be shown, copied or changed"/>
+  }
   <Backups/>
+  if logbook.is_complete { <Contents/> }
+}
+
+view Contents() {
   <h3 class="eyebrow">"{logbook.wonders_found.size} of {Wonder.all.size} wonders"</h3>
   <ul class="wonders">
     for wonder in Wonder.all {

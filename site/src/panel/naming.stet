@@ -4,16 +4,24 @@ import drafts
 import editing { Draft }
 import form_state
 import unicode
-import ../rules/entry { Entry, key_for, longest_name, read_name }
+import ../rules/entry { Entry, World, key_for, longest_name, read_name }
 import ../rules/planet { Planet }
 import ../state/logbook
 import ../state/target
+import ./unread { Unread }
 
 // Only a world that the ship is at can be named, but its entry can be changed from anywhere.
 pub view Naming(planet: Planet, is_ship_here: Bool) {
   var is_editing = drafts.exists(draft_name(planet))
 
-  if logbook.entry_for(planet.place) is some(entry) {
+  if logbook.is_loading {
+    <p class="muted">"Opening your logbook…"</p>
+  } else if not logbook.has_read(World { seed: target.seed, place: planet.place }) {
+    <Unread
+      what={if logbook.is_refused { "Your logbook" } else { "This world's logbook entry" }}
+      meanwhile="no name or note can be saved here"
+    />
+  } else if logbook.entry_for(planet.place) is some(entry) {
     if @is_editing {
       <EntryForm planet={planet} entry={entry} on.done={@is_editing = false}/>
     } else {
@@ -24,8 +32,6 @@ pub view Naming(planet: Planet, is_ship_here: Bool) {
         <button class="small ghost" on.click={logbook.strike_out(entry)}>"Remove"</button>
       </div>
     }
-  } else if logbook.is_loading {
-    <p class="muted">"Opening your logbook…"</p>
   } else if is_ship_here {
     <EntryForm planet={planet} entry={none} on.done={@is_editing = false}/>
   } else {

@@ -3,6 +3,7 @@ import icons { Icon }
 import ../rules/entry { longest_name, read_name }
 import ../state/saved_wishes
 import ../state/wishes
+import ./unread { Unread }
 
 pub view WishList() {
   var title = ""
@@ -15,6 +16,10 @@ pub view WishList() {
   }
 
   <h3 class="eyebrow">"Saved wishes"</h3>
+  if saved_wishes.is_refused {
+    <Unread what="Your saved wishes" meanwhile="none can be opened or saved"/>
+    return
+  }
   <form on.submit={await save()} on.input={@is_title_bad = false}>
     <input
       aria-label="Title"

@@ -12,8 +12,11 @@ live records = storage.records<Entry>("logbook")
 
 pub live is_loading = @records.is_loading
 
+// Whether the browser refused the latest read. Any world may then have an entry that isn't here.
+pub live is_refused = @records.is_unavailable
+
 // Whether all that the browser has saved has been read.
-pub live is_complete = not @records.is_loading and not @records.is_unavailable
+pub live is_complete = not @is_loading and not @is_refused
 
 pub live entries = entries_in(@records.all)
 pub live discoveries = discoveries_in(target.galaxy, @entries.values())
@@ -35,12 +38,23 @@ pub fn entry_for(place: Place) -> Entry? { @entries.get(World { seed: target.see
 
 pub fn name_of(place: Place) -> Text? { entry_for(place)?.shown_name() }
 
+// Whether this tab knows what's saved for a world. If it doesn't, it mustn't change that.
+pub fn has_read(world: World) -> Bool {
+  // A restored entry's key ends with its world's own.
+  own_key = key_for(world.seed, world.place)
+  @is_complete and not @records.unreadable.any(key => key.ends_with(own_key))
+}
+
+fn store(entry: Entry) {
+  if not has_read(entry.world()) { panic("only an entry that has been read can be replaced") }
+  @records.set(key_for(entry.seed, entry.place()), entry)
+}
+
 // A world that's renamed keeps its date.
 pub fn write(planet: Planet, name: Name, note: Str) {
   named_at = entry_for(planet.place)?.named_at else Clock.now()
   (star, orbit) = (planet.place.star, planet.orbit)
-  entry = Entry { seed: target.seed, star, orbit, name, note, named_at }
-  @records.set(key_for(entry.seed, entry.place()), entry)
+  store(Entry { seed: target.seed, star, orbit, name, note, named_at })
 }
 
 pub action strike_out(entry: Entry) {
@@ -51,18 +65,18 @@ pub action strike_out(entry: Entry) {
   }
 
   is_undone = await toasts.show_with_button("{entry.shown_name()} is out of your logbook.", "Undo")
+  if not is_undone { return }
 
   // The world may have been given a new name meanwhile.
-  if is_undone and not @entries.has(entry.world()) {
-    @records.set(key_for(entry.seed, entry.place()), entry)
-  }
+  await until has_read(entry.world())
+  if not @entries.has(entry.world()) { store(entry) }
 }
 
 // Adds the worlds that aren't named here. If the browser can't store them, it adds none of them
 // and gives none.
 pub fn add_missing(file: [Entry]) -> Sorting? {
   await until not @records.is_loading
-  if @records.is_unavailable { return none }
+  if @is_refused { return none }
   sorting = sort_out(file, @entries)
   if sorting.new.is_empty() { return sorting }
 
