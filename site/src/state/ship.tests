@@ -50,6 +50,31 @@ test "when two tabs fly the ship at once, the one that jumps first keeps it" {
   expect ship_status(other) == ship_status(tab)
 }
 
+// A real window hears of another's saves a little late. This one never hears, since it's in another
+// browser, and all that it saves is carried across.
+test "nothing that's saved in another galaxy moves or stops this ship, however late it comes" {
+  set_time_limit(5m)
+  (seed, deed) = each(
+    ("amber", ["Rumors", css(".tile:first-child button")]),
+    ("Quiet", ["Begin a new voyage here", "Begin"]),
+  )
+  moment = each("Jump 3 of 4", "At Nede Lexe 211")
+  other = open_still(address: "/?galaxy={seed}&at=raba-baba-37", browser: "deaf")
+  at_first = ship_status(other)
+  for button in deed { other.click(button) }
+  expect ship_status(other) != at_first
+
+  tab = set_out()
+  expect becomes_true(10s, () => tab.is_visible(moment))
+  for key in other.stored_keys(:local) { tab.store(:local, key, other.stored(:local, key)) }
+  expect becomes_true(10s, () => not tab.is_visible("Stop"))
+  tab.set_reduced_motion(true)
+  tab.reload()
+  expect ship_status(tab) == ["At Nede Lexe 211", "4 jumps, 16 light years"]
+  tab.visit(other.address())
+  expect ship_status(tab) == ship_status(other)
+}
+
 test "leaving for another galaxy ends the flight, and doesn't move the ship that's there" {
   set_time_limit(2m)
   other = open_still(address: "/?galaxy=amber&at=nede-lexe-1")
