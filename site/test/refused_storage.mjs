@@ -20,6 +20,9 @@ const failing = isRefusing => `{
   }
 }`
 
+// Ships can't be read, though they could be written.
+const blind = `Storage.prototype.getItem = () => { throw new DOMException("failed", "UnknownError") }`
+
 const blocked = `{
   const refuse = () => { throw new DOMException("blocked", "SecurityError") }
   for (const name of ["localStorage", "sessionStorage"]) Object.defineProperty(window, name, { get: refuse })
@@ -130,6 +133,18 @@ await withChromium(async freshBrowser => {
     await reloaded.click("Wishes", "Open: Home")
     await reloaded.until(`document.querySelector("[aria-label='Least moons']").value === "3"`)
     assert.deepEqual(await records(first), before)
+    await browser.close()
+  })
+
+  await test("a ship that a tab couldn't read outlasts its flying", async () => {
+    const browser = await freshBrowser()
+    const first = await browser.open("/?at=nede-lexe-211")
+    await first.click("Fly here")
+    await first.shows("At Nede Lexe 211")
+    const tab = await browser.open("/?at=nede-lexe-333", { prelude: blind })
+    await tab.click("Fly here")
+    await tab.shows("couldn't be saved")
+    await (await browser.open(haven)).shows("At Nede Lexe 211")
     await browser.close()
   })
 

@@ -16,7 +16,16 @@ pub type Voyage {
   pub readonly light_years: F64 = 0.0,
 }
 
-pub Voyage is Json
+pub Voyage is Json { is_saved = true }
+
+// The key that a galaxy's voyage is saved under.
+pub fn ship_key(seed: Str) -> Text { "ship/{seed}" }
+
+pub proof fn ships_are_saved_apart(seed: Str, other: Str) {
+  claim (ship_key(seed) == ship_key(other)) == (seed == other)
+  claim ("unread {ship_key(seed)}" == "unread {ship_key(other)}") == (seed == other)
+  claim ship_key(seed) != "unread {ship_key(other)}" and ship_key(seed) != "fleet"
+}
 
 pub fn Voyage.new(start: Address) -> Voyage { Voyage { ship: start } }
 
@@ -39,6 +48,16 @@ pub type Fleet { voyages: Map<Text, Voyage> = Map() }
 pub Fleet is Json
 
 pub fn Fleet.new() -> Fleet { Fleet {} }
+
+pub fn Fleet.kept_for(self, seed: Str) -> Voyage? { @voyages.get(seed) }
+
+// Takes in a voyage that was saved.
+pub fn Fleet.keep(edit self, seed: Str, voyage: Voyage) {
+  claim identical(@kept_for(seed), some(voyage))
+  claim @differs_only_in(seed, old self)
+
+  @voyages[seed] = voyage
+}
 
 // A saved voyage is ignored if its ship is at no star, which takes an edit by hand.
 pub fn Fleet.voyage_in(self, galaxy: Galaxy) -> Voyage {

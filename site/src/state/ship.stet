@@ -1,21 +1,18 @@
 // Each galaxy has its own ship, which stays where it was left.
-import storage
 import widgets/toasts
 import ../rules/address { Place }
 import ../rules/route { Route }
 import ../rules/search { Course, plot_course }
 import ../rules/star { Star, star_at }
-import ../rules/voyage { Fleet }
 import ./animation { animate }
+import ./dock
 import ./target
 import ./telescope
 
 // `leg` counts the jumps that are done, and `share` is how far along the next one the ship is.
 pub data Flight { route: Route, leg: Int = 0, share: F64 = 0.0 }
 
-live fleet = storage.slot("fleet", Fleet())
-
-pub live voyage = @fleet.value.voyage_in(target.galaxy)
+pub live voyage = dock.fleet.voyage_in(target.galaxy)
 pub live star = star_at(target.galaxy, @voyage.ship) else panic("a voyage's star has been checked")
 
 pub var flight: Flight? = none
@@ -65,10 +62,13 @@ pub fn stop() {
 pub fn begin_voyage(start: Star) {
   stop()
   galaxy = target.galaxy
-  @fleet.change(it => it.begin_voyage(galaxy, start))
+  _ = dock.change(galaxy.seed, it => {
+    it.begin_voyage(galaxy, start)
+    true
+  })
 }
 
 fn jump(from: Star, to: Star) -> Bool {
   galaxy = target.galaxy
-  @fleet.change(it => it.jump(galaxy, from.address, to.address))
+  dock.change(galaxy.seed, it => it.jump(galaxy, from.address, to.address))
 }

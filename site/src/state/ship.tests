@@ -106,8 +106,8 @@ test "a far star can't be flown to, but a new voyage can begin there" {
   tab.click("Begin")
   expect ship_status(tab) == ["At Tali Soje 5", "0 jumps, 0 light years"]
 
-  saved_text = tab.stored(:local, "fleet") else panic("the voyage was saved")
-  tab.store(:local, "fleet", saved_text.replace(`"number":5`, `"number":99999`))
+  saved_text = tab.stored(:local, "ship/quiet") else panic("the voyage was saved")
+  tab.store(:local, "ship/quiet", saved_text.replace(`"number":5`, `"number":99999`))
   expect ship_status(tab) == at_home
 }
 
@@ -124,4 +124,60 @@ test "the helm says that there's no way only if there's none, and otherwise that
   tab.click("Begin")
   tab.visit("/?at={to}")
   expect tab.has_text(css(".far"), why)
+}
+
+// This is what the page saved after two flights, when every ship was under one key.
+const old_fleet = `{"voyages":{"quiet":{"ship":{"column":1620,"row":2665,"number":5},"jumps":19,`
+  + `"light_years":86.55751787294483},"amber":{"ship":{"column":2251,"row":2770,"number":5},`
+  + `"jumps":22,"light_years":98.45625542779983}}}`
+
+fn status_in(tab: BrowserTab, seed: Str) -> List<Text> {
+  tab.visit("/?galaxy={seed}&at=raba-baba-37")
+  ship_status(tab)
+}
+
+test "ships that an earlier version saved are where they were left, and fly on by themselves" {
+  set_time_limit(3m)
+  tab = open_still(address: "/?at=nede-lexe-73")
+  tab.store(:local, "fleet", old_fleet)
+  expect ship_status(tab) == ["At Nede Leqe 5", "19 jumps, 87 light years"]
+  expect status_in(tab, "amber") == ["At Remo Dimi 5", "22 jumps, 98 light years"]
+  tab.visit("/?at=nede-lexe-73")
+  tab.click("Fly here: 19 jumps, 84 light years")
+  expect status_in(tab, "quiet") == ["At Nede Lexe 73", "38 jumps, 170 light years"]
+  expect status_in(tab, "amber") == ["At Remo Dimi 5", "22 jumps, 98 light years"]
+  expect tab.stored(:local, "fleet") == old_fleet
+}
+
+test "a ship that can't be saved still flies, with one warning, and is saved once there's room" {
+  set_time_limit(3m)
+  tab = open_still(address: "/?at=nede-lexe-333")
+  tab.click("Fly here: 1 jump, 4.8 light years")
+  tab.set_storage_full(true)
+  for button in ["Rumors", "Chase: A world ocean"] { tab.click(button) }
+  flown = ship_status(tab)
+  expect flown[0] != "At Nede Lexe 333"
+  expect tab.texts(css("[data-kind=error]")).count(text => text.contains("couldn't be saved")) == 1
+
+  for seed in ["amber", "quiet"] {
+    tab.click("Find a place")
+    tab.type("Address or name", "Nede Lexe 73")
+    tab.type("Seed", seed)
+    tab.click("Look there")
+  }
+
+  expect ship_status(tab) == flown
+  tab.set_storage_full(false)
+  tab.click(css("button", showing: "Fly here"))
+  flown_on = ship_status(tab)
+  expect flown_on[0] == "At Nede Lexe 73" and status_in(tab, "quiet") == flown_on
+}
+
+test "a saved ship that can't be understood is set aside, and not written over" {
+  set_time_limit(2m)
+  tab = open_still(address: "/?at=nede-lexe-333")
+  tab.store(:local, "ship/quiet", "damaged")
+  tab.click("Fly here: 1 jump, 4.8 light years")
+  expect status_in(tab, "quiet") == ["At Nede Lexe 333", "1 jump, 4.8 light years"]
+  expect tab.stored(:local, "unread ship/quiet") == "damaged"
 }
