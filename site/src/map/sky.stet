@@ -15,6 +15,7 @@ import ./system
 import ./camera { Pixel }
 import ./marks { draw_marks }
 import ./pointer
+import ./screen
 import ./tiles
 
 live shows_census = telescope.is_counting and desk.page == :telescope
@@ -28,7 +29,7 @@ live description: Text = match telescope.level {
 
 // The canvas is drawn again whenever any of these changes.
 live scene = (
-  (telescope.camera, telescope.region, @shows_census),
+  (telescope.camera, screen.density, telescope.region, @shows_census),
   (target.star, target.planet, pointer.hovered_star),
   (ship.star, ship.flight, logbook.discoveries),
   (telescope.circled, desk.considered),
@@ -79,7 +80,8 @@ fn measure(canvas: HTMLCanvasElement) {
 
 // Gives the canvas one pixel for each of the screen's, while the pen goes on using CSS pixels.
 fn fit(canvas: HTMLCanvasElement, pen: Pen) {
-  density = window.device_pixel_ratio
+  screen.measure()
+  density = screen.density
   width = (telescope.camera.width * density).round().to_int_clamped()
   height = (telescope.camera.height * density).round().to_int_clamped()
   if canvas.width != width { canvas.width = width }

@@ -15,6 +15,7 @@ import ../state/target
 import ../state/telescope
 import ./camera { Camera, Pixel }
 import ./orrery { Body, sun_radius }
+import ./screen
 
 const milliseconds_per_turn = 90_000.0
 
@@ -35,22 +36,42 @@ task paint_planets {
   }
 }
 
-task paint_and_turn_close_up {
+live close_up_pixels = 0.7 * min(telescope.camera.width, telescope.camera.height) * screen.density
+live close_up_size = u16(@close_up_pixels.to_int_clamped(128, 720))
+
+// How far the chosen planet's close-up has turned, or none until it has been painted.
+var turns: F64? = none
+
+task forget_turns {
   restart on target.planet
 
+  @turns = none
+}
+
+task paint_and_turn_close_up {
+  restart on target.planet, @close_up_size
+
   planet = target.planet else return
-  pixels = 0.7 * min(telescope.camera.width, telescope.camera.height) * window.device_pixel_ratio
-  globe = await paint_globe(planet, u16(pixels.to_int_clamped(128, 720)))
+
+  // Dragging a window's edge changes the size at each frame, so painting again waits for a pause.
+  if @turns is not none { await sleep(200ms) }
+  globe = await paint_globe(planet, @close_up_size)
+  earlier = @turns else 0.0
+  show_turned(globe, earlier)
   @globes[planet.key] = globe
-  @revision += 1
   start = await Window.next_frame()
   while not planet.is_locked and not prefers_stillness() {
     // It turns so slowly that a few frames can be skipped, which spares a battery.
     await sleep(40ms)
     await until telescope.level == :planet
-    globe.turn_to((start - await Window.next_frame()) / milliseconds_per_turn)
-    @revision += 1
+    show_turned(globe, earlier + (start - await Window.next_frame()) / milliseconds_per_turn)
   }
+}
+
+fn show_turned(globe: Globe, turns: F64) {
+  globe.turn_to(turns)
+  @turns = turns
+  @revision += 1
 }
 
 // How far the system has taken the place of the star map, from 0 to 1.

@@ -6,7 +6,7 @@ with test_tabs
 // Some colors from across the globe, whose coasts and clouds differ with the least change of
 // detail.
 fn close_up(tab: BrowserTab) -> List<TestColor> {
-  wait(1s)
+  wait(400ms)
   map = tab.bounding_box(sky())
   step = min(map.width, map.height) / 30.0
   List.filled_by(9, index => {
@@ -33,7 +33,7 @@ test "a planet that's chosen in a small window sharpens when that's enlarged" {
   tab = open_still(address: "/?at=nede-lexe-73")
   tab.resize(800, 400)
   choose_planet(tab)
-  wait(1s)
+  wait(400ms)
   tab.resize(1440, 900)
   enlarged = close_up(tab)
   tab.click("System")
@@ -63,7 +63,7 @@ test "a close-up depends only on its planet and its window, and not on what came
       :back => tab.back()
     }
 
-    wait(1s)
+    wait(400ms)
     tab.resize(700, 300, pixel_ratio: 1.5)
     expect close_up(tab) == sharp
   }

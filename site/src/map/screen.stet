@@ -1,0 +1,14 @@
+import browser
+
+// How many of the screen's pixels there are across each CSS pixel.
+pub var density = window.device_pixel_ratio
+
+pub fn measure() { @density = window.device_pixel_ratio }
+
+// Moving the window to another screen may change the density, and no element's size.
+task follow_density {
+  restart on @density
+
+  window.match_media("(resolution: {@density}dppx)").on_change(_ => measure())
+  await until false
+}
