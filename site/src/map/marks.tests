@@ -6,6 +6,7 @@ import ../rules/galaxy { Galaxy }
 import ../rules/rumor { gather_rumors }
 import ../rules/square { Point }
 import ./camera { Shot, galaxy_shot }
+import ./orrery { bodies_of }
 
 with test_tabs
 
@@ -42,18 +43,26 @@ test "the ship's range, a route, a named world and the scale are drawn where the
   expect is_gold_near(tab, x, y)
 }
 
+fn centers_of(shot: Shot, stars: [Star]) -> List<Pixel> {
+  camera = Camera { shot, width: 600.0, height: 500.0 }
+  stars.map(star => camera.pixel_of(star.position()))
+}
+
+fn are_numbered(tab: BrowserTab, shot: Shot, stars: [Star]) -> Bool {
+  badges_for(centers_of(shot, stars)).all(badge => {
+    color = tab.color_at(sky(), badge.middle.x, badge.middle.y - 6.0)
+    color.r > 200 and color.b < 130
+  })
+}
+
 // Each of these stars is drawn, and has its badge.
 fn are_circled(tab: BrowserTab, shot: Shot, stars: [Star]) -> Bool {
-  camera = Camera { shot, width: 600.0, height: 500.0 }
-  centers = stars.map(star => camera.pixel_of(star.position()))
-  centers.all(center => {
+  are_drawn = centers_of(shot, stars).all(center => {
     color = tab.color_at(sky(), center.x, center.y)
     max(color.r, color.b) > 220
   })
-    and badges_for(centers).all(badge => {
-      color = tab.color_at(sky(), badge.middle.x, badge.middle.y - 6.0)
-      color.r > 200 and color.b < 130
-    })
+
+  are_drawn and are_numbered(tab, shot, stars)
 }
 
 test "at Raba Baba 1, every rumor's circle has its star and its number" {
@@ -118,4 +127,16 @@ test "offers are circled from any height, and can be brought into view" {
   tab.click("Show on the map")
   expect tab.texts(css("nav [aria-current]")) == ["Neighborhood"]
     and heading(tab) == "Wish for a world"
+}
+
+test "zooming out from a planet with Rumors open brings their numbered circles into view" {
+  set_time_limit(2m)
+  ship = star_named("Nede Lexe 73")
+  stars = gather_rumors(Galaxy("quiet"), ship.address, []).map(rumor => rumor.route.end())
+  tab = open_still(address: "/?at=nede-lexe-73-f")
+  tab.click("Rumors")
+  for _ in 0..12 { tab.click("Zoom out") }
+  wait(100ms)
+  close_up = bodies_of(ship)[4].close_up()
+  expect are_numbered(tab, Shot { ..close_up, span: 4_096.0 * close_up.span }, stars)
 }
