@@ -65,6 +65,7 @@ fn go_to(level: Level) {
   match level {
     :galaxy => telescope.zoom(0.0)
     :neighborhood => telescope.look_around(star)
+    :system if telescope.level == :planet => telescope.draw_back()
     :system => telescope.visit(Place { star: star.address })
     :planet => telescope.visit(Place { star: star.address, orbit: target.planet?.orbit else 0 })
   }

@@ -8,6 +8,13 @@ import ./wishes_page { WishesPage }
 
 // The children are buttons, which go beside the tabs.
 pub view Desk(children: view()) {
+  // Only Telescope is about what's chosen.
+  live subject = if desk.page == :telescope {
+    (target.star?.address, target.planet?.orbit)
+  } else {
+    (none, none)
+  }
+
   <aside class="desk">
     <header>
       <tabs.Tabs
@@ -22,11 +29,7 @@ pub view Desk(children: view()) {
       children()
     </header>
     // The key scrolls each new subject back to its top.
-    <tabs.Panel
-      id="desk"
-      class="page"
-      key={(desk.page, target.star?.address, target.planet?.orbit)}
-    >
+    <tabs.Panel id="desk" class="page" key={(desk.page, @subject)}>
       match desk.page {
         :telescope => <Eyepiece/>
         :rumors => <Rumors/>

@@ -1,4 +1,5 @@
 // Which page of the desk is open, and what the rumor desk has heard.
+import ../rules/address { Place }
 import ../rules/route { Route }
 import ../rules/rumor { Rumor, gather_rumors }
 import ./logbook
@@ -37,10 +38,22 @@ pub live leads: List<Lead> = if @page == :wishes and wishes.findings is some(fou
   @rumors.map(rumor => Lead { title: rumor.wonder.title, route: rumor.route })
 }
 
+var is_leaving_planet = false
+
 task show_what_was_chosen {
   restart on target.seed, target.star, target.planet
 
-  if target.wish_code is none { @page = :telescope }
+  if target.wish_code is none and not @is_leaving_planet { @page = :telescope }
+  @is_leaving_planet = false
+}
+
+// Zooming out lets go of the planet. That leaves its star chosen, but nobody has asked for its
+// card. With `is_step`, the Back button returns to the planet.
+pub fn leave_planet(is_step: Bool = false) {
+  planet = target.planet else return
+  star = Place { star: planet.place.star }
+  @is_leaving_planet = true
+  if is_step { target.step_to(star) } else { target.choose(star) }
 }
 
 pub fn turn_to(page: DeskPage) {

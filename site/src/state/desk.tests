@@ -14,7 +14,7 @@ test "zooming out from a planet leaves Rumors open, and a half-typed title on Wi
 
   tab.visit("/?at=nede-lexe-73-f")
   wish_for(tab, [("Title", "Half a ti")])
-  for _ in 0..12 { tab.scroll_by(sky(), 0.0, 400.0) }
+  for _ in 0..32 { tab.scroll_by(sky(), 0.0, 400.0) }
   wait(100ms)
   expect heading(tab) == "Wish for a world" and tab.value("Title") == "Half a ti"
 }
@@ -25,7 +25,7 @@ type Means = button | wheel | pinch | key | held_key | show_all | galaxy | neigh
 fn zoom_out(tab: BrowserTab, means: Means) {
   match means {
     :button => for _ in 0..4 { tab.click("Zoom out") }
-    :wheel => for _ in 0..8 { tab.scroll_by(sky(), 0.0, 400.0) }
+    :wheel => for _ in 0..16 { tab.scroll_by(sky(), 0.0, 400.0) }
     :pinch => {
       tab.finger_down(sky(), 100.0, 250.0)
       tab.finger_down(sky(), 500.0, 250.0, finger: 2)

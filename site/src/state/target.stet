@@ -48,7 +48,3 @@ pub fn step_to(place: Place) {
 pub fn drop_wish() {
   if @wish_code is not none { router.replace(link_to(@seed, @place)) }
 }
-
-pub fn leave_planet() {
-  if @planet is some(planet) { choose(Place { star: planet.place.star }) }
-}

@@ -81,6 +81,12 @@ pub fn visit(place: Place) {
   glide_to(shot_of_target())
 }
 
+// Zooms out from a planet to its whole system.
+pub fn draw_back() {
+  desk.leave_planet(is_step: true)
+  glide_to(shot_of_target())
+}
+
 pub fn look_around(star: Star) { glide_to(Shot.of(star.position(), neighborhood_span)) }
 
 pub fn look_along(route: Route) {
@@ -160,7 +166,7 @@ fn aim(motion: Motion) -> Shot {
     if goal is some(shot) { return @settled.shot.approach(shot, motion.scale) }
   }
 
-  if motion.scale < 1.0 and span > 0.7 * system_span { target.leave_planet() }
+  if motion.scale < 1.0 and span > 0.7 * system_span { desk.leave_planet() }
   @settled.follow(motion, homing_span)
 }
 
