@@ -173,3 +173,14 @@ test "an unfinished change to an entry is still open after a detour, until it's 
   wait(100ms)
   expect take_detour(tab, detour).texts(css(".note")) == ["Bring a"]
 }
+
+test "a name of 39 characters with emoji is saved whole, and can be edited" {
+  set_time_limit(2m)
+  tab = open_still(address: "/?at=nede-lexe-73-f")
+  name_world(tab, "🌊 The Great Blue Harbor of Tomorrow 🌊🌊🌊")
+  expect heading(tab) == "🌊 The Great Blue Harbor of Tomorrow 🌊🌊🌊"
+  tab.click("Edit")
+  for key in ["end", "backspace"] { tab.press_in("Name", key) }
+  tab.click("Save to logbook")
+  expect heading(tab) == "🌊 The Great Blue Harbor of Tomorrow 🌊🌊"
+}
