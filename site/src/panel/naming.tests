@@ -184,3 +184,29 @@ test "a name of 39 characters with emoji is saved whole, and can be edited" {
   tab.click("Save to logbook")
   expect heading(tab) == "🌊 The Great Blue Harbor of Tomorrow 🌊🌊"
 }
+
+test "the Name field keeps all that it's given, and saves it just if it has up to 40 characters" {
+  set_time_limit(5m)
+
+  // These take one, two, three and four bytes, and the last takes two of UTF-16's units.
+  character = each("e", "é", "海", "🌊")
+  tab = open_still(address: "/?at=nede-lexe-73-f")
+  var saved = "Nede Lexe 73 f"
+  for is_pasted in [false, true] {
+    for count in [41, 40] {
+      name = "{character.repeat(count - 1)}{if is_pasted { character } else { "!" }}"
+      tab.type("Name", if is_pasted { "" } else { name })
+      if is_pasted { tab.paste("Name", " {name} ") }
+      expect tab.value("Name").trim() == name
+      expect tab.texts(css(".page .alert")) == if count > 40 { [too_long] } else { [] }
+      tab.press_in("Name", "enter")
+      wait(100ms)
+      if count <= 40 { saved = name }
+      expect heading(tab) == saved
+    }
+
+    tab.click("Edit")
+  }
+}
+
+const too_long: Text = "That name is too long. It can have up to 40 characters."
