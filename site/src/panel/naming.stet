@@ -47,6 +47,9 @@ data Words { name: Text, note: Text }
 view EntryForm(planet: Planet, entry: Entry?, on.done) {
   var draft = Draft.of(Words { name: entry?.shown_name() else "", note: entry?.note else "" })
 
+  // The field has no maxlength, which would count most emoji twice, and cut a name short.
+  live is_too_long = unicode.trim(@draft.name.text()).char_count() > longest_name
+
   // Taking an Edit makes the form ask before it saves over what another tab has written.
   fn save(change: calls.Edit<Words>) {
     words = form_state.typed(change)
@@ -68,9 +71,14 @@ view EntryForm(planet: Planet, entry: Entry?, on.done) {
       placeholder="Name this world"
       autocomplete="off"
       autofocus={entry is not none}
-      maxlength={longest_name}
+      aria-invalid={if @is_too_long { "true" }}
       value={edit @draft.name}
     />
+    if @is_too_long {
+      <p class="alert warning" role="alert">
+        "That name is too long. It can have up to {longest_name} characters."
+      </p>
+    }
     <input aria-label="Note" placeholder="Add a note, if you like" value={edit @draft.note}/>
     <drafts.Autosave name={draft_name(planet)}/>
     <div class="row">

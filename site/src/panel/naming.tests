@@ -185,6 +185,8 @@ test "a name of 39 characters with emoji is saved whole, and can be edited" {
   expect heading(tab) == "🌊 The Great Blue Harbor of Tomorrow 🌊🌊"
 }
 
+const too_long: Text = "That name is too long. It can have up to 40 characters."
+
 test "the Name field keeps all that it's given, and saves it just if it has up to 40 characters" {
   set_time_limit(5m)
 
@@ -208,5 +210,3 @@ test "the Name field keeps all that it's given, and saves it just if it has up t
     tab.click("Edit")
   }
 }
-
-const too_long: Text = "That name is too long. It can have up to 40 characters."
