@@ -9,12 +9,12 @@ const haven = "/?galaxy=quiet&at=nede-lexe-73-f"
 const noLogbook = "Your logbook couldn't be read"
 const noWishes = "Your saved wishes couldn't be read"
 
-// The logbook and the wishes are refused while `isRefusing` is true.
+// Reading the logbook and the wishes is refused while `isRefusing` is true. Writing would work.
 const failing = isRefusing => `{
   Object.assign(window, { isRefusing: ${isRefusing}, refusals: 0 })
   const real = IDBDatabase.prototype.transaction
   IDBDatabase.prototype.transaction = function (...args) {
-    if (!isRefusing) return real.apply(this, args)
+    if (!isRefusing || args[1] === "readwrite") return real.apply(this, args)
     refusals += 1
     throw new DOMException("failed", "UnknownError")
   }
@@ -32,7 +32,8 @@ const blocked = `{
 // Every record that's on the disk, by its key. A read waits for the writes that came before it.
 const records = tab => tab.run(`(async () => {
   const done = request => new Promise(resolve => request.onsuccess = () => resolve(request.result))
-  const files = (await done(indexedDB.open("stet-files/"))).transaction("files").objectStore("files")
+  const database = await done(indexedDB.open("stet-files/"))
+  const files = database.transaction("files", "readwrite").objectStore("files")
   return Object.fromEntries((await done(files.getAll())).map(file => [file.key, file.body]))
 })()`)
 
@@ -100,7 +101,6 @@ await withChromium(async freshBrowser => {
 
       await tab.until("refusals >= 2")
       await sleep(200)
-      await tab.run("isRefusing = false")
       const before = await records(other)
       for (const step of rest) {
         if (await tab.has([step].flat()[0])) await take(tab, step)

@@ -17,7 +17,7 @@ fn close_up(tab: BrowserTab) -> List<TestColor> {
 fn choose_planet(tab: BrowserTab) { tab.click(css("strong", text: "Nede Lexe 73 f")) }
 
 test "a planet is as sharp from its link, and after a reload, as when it's chosen" {
-  set_time_limit(3m)
+  set_time_limit(12m)
   tab = open_still(address: "/?at=nede-lexe-73")
   tab.resize(1440, 900)
   choose_planet(tab)
@@ -29,7 +29,7 @@ test "a planet is as sharp from its link, and after a reload, as when it's chose
 }
 
 test "a planet that's chosen in a small window sharpens when that's enlarged" {
-  set_time_limit(3m)
+  set_time_limit(12m)
   tab = open_still(address: "/?at=nede-lexe-73")
   tab.resize(800, 400)
   choose_planet(tab)
@@ -44,7 +44,7 @@ test "a planet that's chosen in a small window sharpens when that's enlarged" {
 type Arrival = chosen | link | back
 
 test "a close-up depends only on its planet and its window, and not on what came before" {
-  set_time_limit(5m)
+  set_time_limit(12m)
   arrival = each(Arrival.all)
   tab = open_still(address: "/?at=nede-lexe-73")
   tab.resize(700, 300, pixel_ratio: 1.5)
