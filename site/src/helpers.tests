@@ -1,12 +1,4 @@
 import test_tabs { BrowserTab, css, open_blank_tab, wait }
-import ./rules/address { Place }
-import ./rules/galaxy { Galaxy }
-import ./rules/star { Star, star_at }
-
-pub fn star_named(name: Str) -> Star {
-  place = Place.read(name) else panic("that's not an address")
-  star_at(Galaxy("quiet"), place.star) else panic("there's no such star")
-}
 
 pub fn sky() -> Text { css("#sky") }
 

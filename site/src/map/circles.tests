@@ -1,4 +1,4 @@
-import ../helpers { star_named }
+import ../rules/helpers { star_named }
 import ../rules/galaxy { Galaxy }
 import ../rules/rumor { gather_rumors }
 import ./camera { Camera, Shot }

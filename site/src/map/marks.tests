@@ -1,8 +1,7 @@
 import test_tabs { BrowserTab, css, wait }
-import ../helpers {
-  click_sky, heading, name_world, open_still, ringed_ocean, seek, sky, star_named,
-}
+import ../helpers { click_sky, heading, name_world, open_still, ringed_ocean, seek, sky }
 import ../rules/galaxy { Galaxy }
+import ../rules/helpers as samples { star_named }
 import ../rules/rumor { gather_rumors }
 import ../rules/square { Point }
 import ./camera { Shot, galaxy_shot }

@@ -1,5 +1,6 @@
 import test_tabs { BrowserTab, TestColor, css, wait }
-import ../helpers { click_sky, heading, open_still, sky, star_named }
+import ../helpers { click_sky, heading, open_still, sky }
+import ../rules/helpers as samples { star_named }
 import ./orrery { bodies_of }
 
 with test_tabs

@@ -1,8 +1,9 @@
 import ../rules/galaxy { Galaxy }
-import ../rules/address { Address, Place }
+import ../rules/address { Address }
 import ../rules/climate { Climate, Percent }
+import ../rules/helpers { planet_named }
 import ../rules/planet { planets_of }
-import ../rules/star { star_at, stars_in }
+import ../rules/star { stars_in }
 import ../rules/wonder { Wonder }
 
 fn red_at(map: Bitmap, column: Int, row: Int) -> u8 { map.bytes[4 * (row * map.width + column)] }
@@ -20,12 +21,6 @@ test "an eyeball world has dark water under its sun, and white ice behind" {
   expect [58, 59, 0, 1, 2].all(column => red_at(map, column, 10) > 140)
 }
 
-fn planet_at(address: Str) -> Planet {
-  place = Place.read(address) else panic("it's an address")
-  star = star_at(Galaxy("quiet"), place.star) else panic("there's a star there")
-  planets_of(star).first_where(planet => planet.place == place) else panic("there's a planet there")
-}
-
 // The percentage of a planet's picture that would look different if it had this much cloud.
 fn changed_by(planet: Planet, cloud: Percent) -> Int {
   other = Planet { ..planet, climate: Climate { ..planet.climate, cloud } }
@@ -41,7 +36,7 @@ fn changed_by(planet: Planet, cloud: Percent) -> Int {
 }
 
 test "a greenhouse world that's half under cloud isn't painted as overcast" {
-  planet = planet_at("Nede Lexe 101 b")
+  planet = planet_named("Nede Lexe 101 b")
   expect planet.climate.cloud == 52 and 43 <= changed_by(planet, 100) <= 53
 }
 

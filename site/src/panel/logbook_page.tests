@@ -1,8 +1,8 @@
 import test_tabs { css, in_row, wait }
-import ../helpers { heading, name_world, open_still, restore, ship_status, star_named }
+import ../helpers { heading, name_world, open_still, restore, ship_status }
 import ../rules/backup { write_backup }
 import ../rules/galaxy { Galaxy }
-import ../rules/helpers as samples { entry_at, surroundings }
+import ../rules/helpers as samples { entry_at, star_named, surroundings }
 import ../rules/planet { planets_of }
 
 with test_tabs

@@ -1,7 +1,7 @@
 import test_tabs { css }
-import ../helpers { open_still, star_named }
+import ../helpers { open_still }
 import ../rules/climate { climate_of }
-import ../rules/planet { planets_of }
+import ../rules/helpers as samples { planet_named }
 
 test "a world at 109 °C is called hot, and its card says why it has seas" with test_tabs {
   set_time_limit(2m)
@@ -13,7 +13,7 @@ test "a world at 109 °C is called hot, and its card says why it has seas" with 
 }
 
 test "what's said of a world's heat agrees with its figures, at every size and distance" {
-  model = planets_of(star_named("Nede Lexe 73"))[0]
+  model = planet_named("Nede Lexe 73 b")
   var temperatures = Set<Int>(), scalding = Set<Text>()
   for radius in 15..=230 {
     for distance in 500..2_000 by 3 {

@@ -1,4 +1,4 @@
-import ./helpers { entry_at }
+import ./helpers { entry_at, place_of }
 
 test "a galaxy's logbook has its own worlds, newest first, and skips entries that lead nowhere" {
   entries = [
@@ -18,7 +18,7 @@ test "naming a world can't replace the name of another" {
   var keys = Set<Text>()
   for seed in ["quiet", "Quiet", "b in quiet"] {
     for address in ["Nede Lexe 7 b", "Nede Lexe 7 c", "Nede Lexe 73 b", "Nede Lexi 7 b"] {
-      keys.add(key_for(seed, Place.read(address) else panic("it's an address")))
+      keys.add(key_for(seed, place_of(address)))
     }
   }
 

@@ -1,13 +1,24 @@
 import ./address { Address, Place }
 import ./entry { Entry, Name }
 import ./galaxy { Galaxy }
+import ./planet { Planet, planets_of }
 import ./square { Square, sector_depth }
 import ./star { Star, star_at, stars_in }
 
-pub fn address_of(name: Str) -> Address { Place.read(name)?.star else panic("it's an address") }
+pub fn place_of(address: Str) -> Place { Place.read(address) else panic("it's an address") }
+
+// These two are in the galaxy "quiet".
+pub fn star_named(address: Str) -> Star {
+  star_at(Galaxy("quiet"), place_of(address).star) else panic("there's a star there")
+}
+
+pub fn planet_named(address: Str) -> Planet {
+  orbit = place_of(address).orbit else panic("it's a planet's")
+  planets_of(star_named(address))[orbit]
+}
 
 pub fn entry_at(seed: Str, address: Str, name: Name, ms: Int) -> Entry {
-  place = Place.read(address) else panic("it's an address")
+  place = place_of(address)
   orbit = place.orbit else panic("it's a planet's")
   named_at = Moment.checked_from_ms(ms) else panic("it's a moment")
   Entry { seed, star: place.star, orbit, name, note: "", named_at }

@@ -1,12 +1,11 @@
-import ../helpers { star_named }
 import ./address { Address }
+import ./helpers { brightest, fewest_jumps, place_of, star_named, surroundings }
 import ./star { star_at }
-import ./helpers as samples { brightest, fewest_jumps, surroundings }
 import ./wish { Condition }
 
 // The offers with their jumps, the systems asked, and how far out. Addresses lose their "Nede".
 fn sought(ship: Str, conditions: [Condition], named: [Str] = []) -> (Text, Int, Int) {
-  places = Set.of(named.filter_map(name => Place.read(name)))
+  places = Set.of(named.map(name => place_of(name)))
   found = find_offers(Galaxy("quiet"), star_named(ship), Wish.of(conditions), places)
   offers = found.offers.map(offer => {
     address = offer.planet.place.text()
@@ -69,7 +68,8 @@ test "a ship in a pocket, or all alone, runs out of stars" {
   expect sought(brightest(Galaxy("quiet"), 3758).name(), [:least(:moons, 0.0)]) == ("", 0, 0)
 }
 
-// A slow model, from the ticket's words. `within` has each system's fewest jumps.
+// A slow model of the search, as README.md gives it under Wishes. `within` has each system's fewest
+// jumps.
 fn slowly_sought(
   galaxy: Galaxy,
   ship: Star,

@@ -1,4 +1,4 @@
-import ./helpers { address_of, brightest, fewest_jumps, surroundings }
+import ./helpers { brightest, fewest_jumps, place_of, surroundings }
 
 test "the search reaches each star once, by its fewest jumps" {
   galaxy = Galaxy("quiet")
@@ -63,8 +63,8 @@ test "a chain with a gap in it isn't a route" {
 }
 
 test "a course is plotted to a near star that can only be reached the long way round" {
-  course = plot_course(Galaxy("quiet"), address_of("Wada Saqa 1"), address_of("Vofo Toni 33"))
-  expect course is :plotted(_)
+  (from, to) = (place_of("Wada Saqa 1"), place_of("Vofo Toni 33"))
+  expect plot_course(Galaxy("quiet"), from.star, to.star) is :plotted(_)
 }
 
 test "where the stars are barely joined, a course is plotted to each that a slow search reaches" {

@@ -1,5 +1,6 @@
 import test_tabs { BrowserTab, css, wait }
-import ../helpers { heading, open_still, sky, star_named }
+import ../helpers { heading, open_still, sky }
+import ../rules/helpers as samples { star_named }
 
 with test_tabs
 
