@@ -28,6 +28,22 @@ pub fn number_in(text: Str) -> Int {
 
 pub fn ship_status(tab: BrowserTab) -> List<Text> { tab.texts(css(".ship .lines > *")) }
 
+// The status of quiet's ship, before it has flown anywhere.
+pub const at_home: List<Text> = ["At Nede Lexe 73", "0 jumps, 0 light years"]
+
+// Begins one at the chosen star, from its card.
+pub fn begin_new_voyage(tab: BrowserTab) {
+  for button in ["Begin a new voyage here", "Begin"] { tab.click(button) }
+}
+
+// Goes there by the finder. An empty address leads to the whole galaxy.
+pub fn go_by_finder(tab: BrowserTab, seed: Str, address: Str = "") {
+  tab.click("Find a place")
+  tab.type("Address or name", address)
+  tab.type("Seed", seed)
+  tab.click("Look there")
+}
+
 pub fn name_world(tab: BrowserTab, name: Str) {
   tab.type("Name", name)
   tab.click("Save to logbook")

@@ -1,5 +1,7 @@
 import test_tabs { BrowserTab, css, wait }
-import ../helpers { click_sky, heading, name_world, open_still, ringed_ocean, seek, sky }
+import ../helpers {
+  begin_new_voyage, click_sky, heading, name_world, open_still, ringed_ocean, seek, sky,
+}
 import ../rules/galaxy { Galaxy }
 import ../rules/helpers as samples { star_named }
 import ../rules/rumor { gather_rumors }
@@ -42,9 +44,13 @@ test "the ship's range, a route, a named world and the scale are drawn where the
   expect is_gold_near(tab, x, y)
 }
 
+// Where a point is on the map that `open_still` gives.
+fn pixel_in(shot: Shot, point: Point) -> Pixel {
+  Camera { shot, width: 600.0, height: 500.0 }.pixel_of(point)
+}
+
 fn centers_of(shot: Shot, stars: [Star]) -> List<Pixel> {
-  camera = Camera { shot, width: 600.0, height: 500.0 }
-  stars.map(star => camera.pixel_of(star.position()))
+  stars.map(star => pixel_in(shot, star.position()))
 }
 
 fn are_numbered(tab: BrowserTab, shot: Shot, stars: [Star]) -> Bool {
@@ -69,7 +75,8 @@ test "at Raba Baba 1, every rumor's circle has its star and its number" {
   ship = star_named("Raba Baba 1")
   stars = gather_rumors(Galaxy("quiet"), ship.address, []).map(rumor => rumor.route.end())
   tab = open_still(address: "/?at=raba-baba-1")
-  for button in ["Begin a new voyage here", "Begin", "Neighborhood"] { tab.click(button) }
+  begin_new_voyage(tab)
+  tab.click("Neighborhood")
   wait(100ms)
   shot = Shot.of(ship.position(), 42.0)
   expect not are_circled(tab, shot, stars)
@@ -80,7 +87,7 @@ test "at Raba Baba 1, every rumor's circle has its star and its number" {
 
   // The lighthouse's pulsar is too faint for the starfield, but it can be chosen while it's drawn.
   pulsar = stars.first_where(star => star.nature().kind == :pulsar) else panic("it's rumored here")
-  pixel = Camera { shot, width: 600.0, height: 500.0 }.pixel_of(pulsar.position())
+  pixel = pixel_in(shot, pulsar.position())
   click_sky(tab, pixel.x, pixel.y)
   expect heading(tab) == pulsar.name()
 }
@@ -98,10 +105,7 @@ test "offers are circled while their page is open, with the route of the one tha
   expect are_circled(tab, shot, stars) and tab.texts(css(".numeral")) == ["1", "2", "3", "4", "5"]
 
   far = stars[4].position()
-  halfway = Camera { shot, width: 600.0, height: 500.0 }.pixel_of(Point {
-    x: (home.x + far.x) / 2,
-    y: (home.y + far.y) / 2,
-  })
+  halfway = pixel_in(shot, Point { x: (home.x + far.x) / 2, y: (home.y + far.y) / 2 })
 
   // The list has scrolled in under the pointer, so that's moved off it.
   tab.hover("Wishes")

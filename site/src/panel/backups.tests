@@ -1,5 +1,7 @@
 import test_tabs { BrowserTab, css, role, wait }
-import ../helpers { heading, name_world, open_still, restore, ship_status, store_unseen_name }
+import ../helpers {
+  at_home, heading, name_world, open_still, restore, ship_status, store_unseen_name,
+}
 import ../rules/helpers as samples { entry_at, havens_and_rocks, three_entries }
 
 with test_tabs
@@ -38,7 +40,7 @@ fn fresh_logbook() -> BrowserTab {
   tab
 }
 
-fn names(tab: BrowserTab) -> List<Text> { tab.texts(css(".gallery strong")) }
+fn gallery_names(tab: BrowserTab) -> List<Text> { tab.texts(css(".gallery strong")) }
 
 fn reports(tab: BrowserTab, added: Str, same: Int, differed: Int) -> Bool {
   tab.texts(css(".page .alert")) == [
@@ -65,13 +67,13 @@ test "a copy brings two galaxies' worlds to a fresh browser, and leaves its ship
   tab = fresh_logbook()
   restore(tab, file)
   expect reports(tab, "3 worlds", 0, 0) and saved_copy(tab) == file
-  expect names(tab) == ["Deep", "Haven"] and tab.is_visible("2 of 12 wonders")
+  expect gallery_names(tab) == ["Deep", "Haven"] and tab.is_visible("2 of 12 wonders")
   expect tab.texts(css(".gallery small:last-child")) == ["Mar 2, 2027", "Mar 1, 2027"]
-  expect ship_status(tab) == ["At Nede Lexe 73", "0 jumps, 0 light years"]
+  expect ship_status(tab) == at_home
   tab.click(css("strong", text: "Haven"))
   expect tab.texts(css(".note")) == [`"wet", warm \ é🌌`]
   for button in ["Logbook", "amber", "Logbook"] { tab.click(button) }
-  expect names(tab) == ["Kiln"]
+  expect gallery_names(tab) == ["Kiln"]
 }
 
 test "restored worlds leave the rumor desk" {
@@ -95,7 +97,7 @@ test "restoring again brings back what was removed, and keeps what was renamed" 
   name_world(tab, "Harbor")
   for target in ["Logbook", css("strong", text: "Deep"), "Remove", "Logbook"] { tab.click(target) }
   restore(tab, file)
-  expect reports(tab, "1 world", 1, 1) and names(tab) == ["Deep", "Harbor"]
+  expect reports(tab, "1 world", 1, 1) and gallery_names(tab) == ["Deep", "Harbor"]
   expect tab.texts(css(".differences li"))
     == [`The file calls Nede Lexe 333 c in quiet “Haven”, with the note “"wet", warm \ é🌌”.`]
 
@@ -103,7 +105,7 @@ test "restoring again brings back what was removed, and keeps what was renamed" 
   for target in [css("strong", text: "Harbor"), "Remove"] { tab.click(target) }
   tab.reload()
   tab.click("Logbook")
-  expect names(tab) == ["Deep"]
+  expect gallery_names(tab) == ["Deep"]
 }
 
 test "a list of differences says so if it goes on, and scrolls to the last of them" {
@@ -177,7 +179,7 @@ test "seeds that look alike stay apart in a copy" {
   for seed in seeds {
     tab.visit("/?galaxy={seed}&at=raba-baba-37")
     tab.click("Logbook")
-    expect names(tab) == ["In {seed}"]
+    expect gallery_names(tab) == ["In {seed}"]
   }
 }
 
@@ -186,7 +188,7 @@ test "an entry with an unseen name is copied and restored like any other" {
   (home, tab) = (open_still(address: "/?at=nede-lexe-73"), fresh_logbook())
   store_unseen_name(home)
   restore(tab, saved_copy(home))
-  expect names(tab) == ["Nede Lexe 73 f"] and saved_copy(tab) == saved_copy(home)
+  expect gallery_names(tab) == ["Nede Lexe 73 f"] and saved_copy(tab) == saved_copy(home)
 }
 
 test "a name that one tab saves while two others are restoring is the one that stays" {
@@ -205,7 +207,7 @@ test "a name that one tab saves while two others are restoring is the one that s
   namer.click("Save to logbook")
   wait(100ms)
   expect heading(namer) == "Mine"
-  for tab in tabs { expect names(tab) == ["Mine", "File 0"] }
+  for tab in tabs { expect gallery_names(tab) == ["Mine", "File 0"] }
 
   // No other timing could have lost it, since only the form saves under a world's own key.
   expect namer.stored_file("logbook/nede-lexe-73-f in quiet") is not none
@@ -219,10 +221,10 @@ test "if the browser is full, the page says so, adds nothing, and can try again"
   tab.set_storage_full(true)
   if has_failed_before { name_world(tab, "Mine") }
   tab.click("Logbook")
-  before = names(tab)
+  before = gallery_names(tab)
   restore(tab, file)
   wait(6s)
-  expect names(tab) == before
+  expect gallery_names(tab) == before
     and tab.texts(css(".page .alert"))
       == ["Nothing was restored. This browser couldn't store the entries."]
   tab.set_storage_full(false)
@@ -230,5 +232,5 @@ test "if the browser is full, the page says so, adds nothing, and can try again"
   expect reports(tab, "3 worlds", 0, 0)
   tab.reload()
   tab.click("Logbook")
-  expect names(tab) == before + ["Deep", "Haven"]
+  expect gallery_names(tab) == before + ["Deep", "Haven"]
 }

@@ -1,5 +1,7 @@
 import test_tabs { BrowserTab, css, role, wait }
-import ../helpers { heading, name_world, open_still, restore, ship_status, sky }
+import ../helpers {
+  at_home, go_by_finder, heading, name_world, open_still, restore, ship_status, sky,
+}
 import ../rules/backup { write_backup }
 import ../rules/helpers as samples { havens_and_rocks }
 
@@ -35,10 +37,7 @@ test "an address shows the same system after a trip to another galaxy" {
   tab = open_still(address: "/?galaxy=quiet&at=nede-lexe-73")
   before = tab.screen()
   for seed in ["amber", " quiet "] {
-    tab.click("Find a place")
-    tab.type(field, "Nede Lexe 73")
-    tab.type("Seed", seed)
-    tab.click("Look there")
+    go_by_finder(tab, seed, "Nede Lexe 73")
     expect (tab.screen() == before) == (seed != "amber")
   }
 }
@@ -47,9 +46,7 @@ test "a new seed's galaxy is painted just as it is for someone who came straight
   set_time_limit(2m)
   (tab, direct) = (open_still(), open_still(address: "/?galaxy=amber"))
   expect tab.color_at(sky(), 380.0, 200.0) != direct.color_at(sky(), 380.0, 200.0)
-  tab.click("Find a place")
-  tab.type("Seed", "amber")
-  tab.click("Look there")
+  go_by_finder(tab, "amber")
   wait(100ms)
   expect tab.color_at(sky(), 380.0, 200.0) == direct.color_at(sky(), 380.0, 200.0)
 }
@@ -87,9 +84,9 @@ fn open_finder() -> BrowserTab {
   tab
 }
 
-fn names(tab: BrowserTab) -> List<Text> { tab.texts(css("[role=option] strong")) }
+fn listed_names(tab: BrowserTab) -> List<Text> { tab.texts(css("[role=option] strong")) }
 
-fn addresses(tab: BrowserTab) -> List<Text> { tab.texts(css("[role=option] small")) }
+fn listed_addresses(tab: BrowserTab) -> List<Text> { tab.texts(css("[role=option] small")) }
 
 // Whether the finder has closed on the card of that world.
 fn shows_card(tab: BrowserTab, name: Str, slug: Str, seed: Str = "quiet") -> Bool {
@@ -102,11 +99,11 @@ test "a whole name is listed first, and Look there opens its card without moving
   set_time_limit(5m)
   tab = open_finder()
   tab.type(field, " HAVEN ")
-  expect names(tab) == ["Haven", "New Haven"]
-  expect addresses(tab) == ["Nede Lexe 333 c", "Nede Lexe 232 c"]
+  expect listed_names(tab) == ["Haven", "New Haven"]
+  expect listed_addresses(tab) == ["Nede Lexe 333 c", "Nede Lexe 232 c"]
   tab.click("Look there")
   expect shows_card(tab, "Haven", "nede-lexe-333-c")
-  expect ship_status(tab) == ["At Nede Lexe 73", "0 jumps, 0 light years"]
+  expect ship_status(tab) == at_home
 }
 
 test "part of a name leads to a world if it's the only one, whatever its accents" {
@@ -117,7 +114,7 @@ test "part of a name leads to a world if it's the only one, whatever its accents
     ("hat", "", no_such_name),
   ] {
     tab.type(field, typed)
-    expect names(tab).join(", ") == listed and tab.texts(role(:alert)) == []
+    expect listed_names(tab).join(", ") == listed and tab.texts(role(:alert)) == []
     tab.click("Look there")
     expect tab.texts(role(:alert)) == [problem] and tab.is_focused(field)
   }
@@ -128,7 +125,7 @@ test "part of a name leads to a world if it's the only one, whatever its accents
     ("ÉDEN", "Éden", "nede-lexe-123-e"),
   ] {
     tab.type(field, typed)
-    expect names(tab) == [name]
+    expect listed_names(tab) == [name]
     tab.click("Look there")
     expect shows_card(tab, name, slug)
     tab.click("Find a place")
@@ -140,7 +137,7 @@ test "between twins the finder asks, and the keyboard alone can choose" {
   tab = open_finder()
   for keys in ["down down enter", "tab down down enter"] {
     tab.type(field, "twin")
-    expect addresses(tab) == ["Nede Lexe 73 c", "Nede Lexe 73 b"]
+    expect listed_addresses(tab) == ["Nede Lexe 73 c", "Nede Lexe 73 b"]
     tab.press("enter")
     expect tab.texts(role(:alert)) == [choose]
     for key in keys.words() { tab.press(key) }
@@ -159,13 +156,13 @@ test "eight worlds are listed and the rest are counted, and a phone reaches them
   tab = open_finder()
   tab.resize(390, 664)
   tab.type(field, "rock")
-  expect names(tab) == List.filled_by(8, row => "Rock {10 - row}")
+  expect listed_names(tab) == List.filled_by(8, row => "Rock {10 - row}")
   expect tab.texts(css(".worlds [role=status]")) == ["These 8 worlds fit, and 2 more."]
   expect not tab.overflows_horizontally(css("dialog"))
 
   // The buttons are always on the screen, and each other part is clear of them at one end of the
   // dialog's scroll or the other.
-  var unreached = names(tab).map(name => css("[role=option]", showing: name))
+  var unreached = listed_names(tab).map(name => css("[role=option]", showing: name))
   unreached += ["Seed"]
   for distance in [-1_000.0, 1_000.0] {
     tab.scroll_by(css("dialog"), 0.0, distance)
@@ -189,7 +186,7 @@ test "eight worlds are listed and the rest are counted, and a phone reaches them
   expect shows_card(tab, "Rock 3", "nede-lexe-73-f")
   tab.tap("Find a place")
   tab.type(field, "rock 1")
-  expect names(tab) == ["Rock 1", "Rock 10"] and tab.count(css(".worlds [role=status]")) == 0
+  expect listed_names(tab) == ["Rock 1", "Rock 10"] and tab.count(css(".worlds [role=status]")) == 0
   tab.tap("Look there")
   expect shows_card(tab, "Rock 1", "nede-lexe-73-d")
 }
@@ -199,9 +196,9 @@ test "the names are those of the galaxy in the Seed field" {
   tab = open_finder()
   tab.type(field, "twin")
   tab.type("Seed", "amber")
-  expect names(tab) == []
+  expect listed_names(tab) == []
   tab.type(field, "haven")
-  expect addresses(tab) == ["Remo Dibi 51 b"]
+  expect listed_addresses(tab) == ["Remo Dibi 51 b"]
   portrait = first_portrait(tab)
   tab.click("Look there")
   expect shows_card(tab, "Haven", "remo-dibi-51-b", seed: "amber")
@@ -231,7 +228,7 @@ test "the list follows another tab's removing, restoring and renaming" {
   tab.type(field, "haven")
   other.click("Remove")
   wait(100ms)
-  expect names(tab) == ["New Haven"]
+  expect listed_names(tab) == ["New Haven"]
   tab.click("Look there")
   expect shows_card(tab, "New Haven", "nede-lexe-232-c")
 
@@ -240,16 +237,16 @@ test "the list follows another tab's removing, restoring and renaming" {
   other.click("Logbook")
   restore(other, write_backup(havens_and_rocks()))
   tab.press("enter")
-  expect names(tab) == ["New Haven", "Haven"] and tab.texts(role(:alert)) == [choose]
+  expect listed_names(tab) == ["New Haven", "Haven"] and tab.texts(role(:alert)) == [choose]
 
   // The world that the arrows were on loses its name, and unsaved words don't count.
   for key in ["down", "down"] { tab.press(key) }
   for target in ["Telescope", "Edit"] { other.click(target) }
   other.type("Name", "Harbor")
   wait(2s)
-  expect names(tab) == ["New Haven", "Haven"]
+  expect listed_names(tab) == ["New Haven", "Haven"]
   name_world(other, "Harbor")
-  expect names(tab) == ["New Haven"] and tab.texts(role(:alert)) == []
+  expect listed_names(tab) == ["New Haven"] and tab.texts(role(:alert)) == []
   tab.press("enter")
   expect shows_card(tab, "New Haven", "nede-lexe-232-c")
 }
@@ -257,9 +254,9 @@ test "the list follows another tab's removing, restoring and renaming" {
 test "an empty field lists nothing, and leads to the whole galaxy" {
   set_time_limit(5m)
   tab = open_finder()
-  expect names(tab) == []
+  expect listed_names(tab) == []
   tab.type(field, "  ")
-  expect names(tab) == []
+  expect listed_names(tab) == []
   for target in ["Look there", "Telescope"] { tab.click(target) }
   expect heading(tab) == "1,000,000,000 stars"
 }

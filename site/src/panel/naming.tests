@@ -1,4 +1,4 @@
-import test_tabs { BrowserTab, css, open_tab, wait }
+import test_tabs { BrowserTab, css, wait }
 import ../helpers { heading, name_world, open_still, store_unseen_name }
 
 with test_tabs
@@ -48,18 +48,6 @@ test "Undo brings back a removed name, unless the world has a new one" {
   name_world(tab, "Harbor")
   tab.click("Undo")
   expect heading(tab) == "Harbor"
-}
-
-test "a friend who opens a copied link finds the same world, and is told its name" {
-  set_time_limit(2m)
-  tab = open_still(address: "/?at=nede-lexe-73-f")
-  name_world(tab, "Salt & Rain")
-  tab.click("Copy link")
-  query = tab.copied()?.cut('?').1 else panic("a link was copied")
-  friend = open_tab("/?{query}", browser: "friend")
-  expect heading(friend) == "Nede Lexe 73 f"
-  expect friend.is_visible("The sender calls it “Salt & Rain”.")
-  expect friend.texts(css("dd")) == tab.texts(css("dd"))
 }
 
 test "a name that can't be seen is empty, in the form and in a link" {

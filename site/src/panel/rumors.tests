@@ -1,5 +1,5 @@
 import test_tabs { css }
-import ../helpers { heading, name_world, open_still, ship_status }
+import ../helpers { begin_new_voyage, heading, name_world, open_still, ship_status }
 
 with test_tabs
 
@@ -33,8 +33,7 @@ test "a named world's rumor gives way to the next of its kind, at the end of the
 test "out on the rim, the desk has nothing to offer" {
   set_time_limit(2m)
   tab = open_still(address: "/?at=yaja-sava-1")
-  tab.click("Begin a new voyage here")
-  tab.click("Begin")
+  begin_new_voyage(tab)
   tab.click("Rumors")
   expect tab.count(css(".page li")) == 0 and tab.has_text(css(".page"), "found nothing unusual")
 }

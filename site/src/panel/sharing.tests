@@ -1,5 +1,17 @@
-import test_tabs { css }
-import ../helpers { name_world, open_still }
+import test_tabs { css, open_tab }
+import ../helpers { heading, name_world, open_still }
+
+test "a friend who opens a copied link finds the same world, and is told its name" with test_tabs {
+  set_time_limit(2m)
+  tab = open_still(address: "/?at=nede-lexe-73-f")
+  name_world(tab, "Salt & Rain")
+  tab.click("Copy link")
+  query = tab.copied()?.cut('?').1 else panic("a link was copied")
+  friend = open_tab("/?{query}", browser: "friend")
+  expect heading(friend) == "Nede Lexe 73 f"
+  expect friend.is_visible("The sender calls it “Salt & Rain”.")
+  expect friend.texts(css("dd")) == tab.texts(css("dd"))
+}
 
 type RefusingCopier {}
 

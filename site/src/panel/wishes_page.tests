@@ -1,7 +1,7 @@
 import test_tabs { BrowserTab, css, wait }
 import ../helpers {
-  heading, like_home, offers, open_still, restore, ringed_ocean, search_report, seek, ship_status,
-  sky, wish_for,
+  at_home, begin_new_voyage, go_by_finder, heading, like_home, offers, open_still, restore,
+  ringed_ocean, search_report, seek, ship_status, sky, wish_for,
 }
 import ../rules/backup { write_backup }
 import ../rules/helpers as samples { entry_at }
@@ -33,7 +33,7 @@ test "an offer is chased by its fewest jumps, and the wish is then sought from t
   expect offers(tab) == from_home and search_report(tab) == "Asked 3,690 systems, out to 14 jumps."
   expect tab.texts(css(".offers small:not(:last-child)")) == List.filled(5, "Ocean world")
   expect tab.count(css(".offers .portrait")) == 5
-  expect ship_status(tab) == ["At Nede Lexe 73", "0 jumps, 0 light years"]
+  expect ship_status(tab) == at_home
   trip = tab.texts(css(".offers small:last-child"))[0]
 
   tab.click("Chase: Nede Lexe 123 e")
@@ -115,7 +115,7 @@ test "editing clears the offers, and a wish that makes no sense is refused" {
 test "a ship in a pocket runs out of stars" {
   set_time_limit(3m)
   tab = open_still(address: "/?at=rimo-foni-32")
-  for button in ["Begin a new voyage here", "Begin"] { tab.click(button) }
+  begin_new_voyage(tab)
   seek(tab, [("World", "Ocean world")])
   expect offers(tab) == []
   expect search_report(tab)
@@ -136,9 +136,8 @@ test "nothing is offered while the ship flies, or from the galaxy that it has le
   expect offers(tab) == from_home
 
   tab.set_reduced_motion(true)
-  tab.click("Find a place")
-  tab.type("Seed", "amber")
-  for button in ["Look there", "Wishes"] { tab.click(button) }
+  go_by_finder(tab, "amber")
+  tab.click("Wishes")
   expect offers(tab) == []
   wait(1s)
   expect offers(tab).size == 5 and offers(tab).all(offer => offer.starts_with("Remo"))
@@ -160,7 +159,7 @@ test "a link seeks its wish from the receiver's own ship, and moves nothing" {
   expect offers(tab) == ["Nede Layo 79 f (17)"] and problem(tab) == ""
   expect search_report(tab).starts_with("Asked 51,218 systems, out to 53 jumps.")
   expect tab.value("Star") == "yellow_sun" and tab.value("Most temperature") == "25"
-  expect ship_status(tab) == ["At Nede Lexe 73", "0 jumps, 0 light years"]
+  expect ship_status(tab) == at_home
 
   for damaged in [query.replace("yellow_sun", "green_sun"), "?wish=", "?wish=rings:yes,%ff"] {
     tab.visit("/{damaged}")

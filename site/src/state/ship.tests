@@ -1,9 +1,7 @@
 import test_tabs { BrowserTab, becomes_true, css, wait }
-import ../helpers { heading, open_still, ship_status }
+import ../helpers { at_home, begin_new_voyage, go_by_finder, heading, open_still, ship_status }
 
 with test_tabs
-
-const at_home: List<Text> = ["At Nede Lexe 73", "0 jumps, 0 light years"]
 
 // Starts a flight of four jumps, and returns during the first.
 fn set_out() -> BrowserTab {
@@ -54,14 +52,16 @@ test "when two tabs fly the ship at once, the one that jumps first keeps it" {
 // browser, and all that it saves is carried across.
 test "nothing that's saved in another galaxy moves or stops this ship, however late it comes" {
   set_time_limit(5m)
-  (seed, deed) = each(
-    ("amber", ["Rumors", css(".tile:first-child button")]),
-    ("Quiet", ["Begin a new voyage here", "Begin"]),
-  )
+  (seed, is_flown) = each(("amber", true), ("Quiet", false))
   moment = each("Jump 3 of 4", "At Nede Lexe 211")
   other = open_still(address: "/?galaxy={seed}&at=raba-baba-37", browser: "deaf")
   at_first = ship_status(other)
-  for button in deed { other.click(button) }
+  if is_flown {
+    for button in ["Rumors", css(".tile:first-child button")] { other.click(button) }
+  } else {
+    begin_new_voyage(other)
+  }
+
   expect ship_status(other) != at_first
 
   tab = set_out()
@@ -83,10 +83,7 @@ test "leaving for another galaxy ends the flight, and doesn't move the ship that
   tab = set_out()
   expect becomes_true(10s, () => tab.is_visible("Jump 2 of 4"))
   for seed in ["amber", "quiet"] {
-    tab.click("Find a place")
-    tab.type("Address or name", "Nede Lexe 1")
-    tab.type("Seed", seed)
-    tab.click("Look there")
+    go_by_finder(tab, seed, "Nede Lexe 1")
     wait(2s)
     expect not tab.is_visible("The flight is off, because another tab has moved the ship.")
     expect (ship_status(tab) == in_amber) == (seed == "amber")
@@ -102,8 +99,7 @@ test "a far star can't be flown to, but a new voyage can begin there" {
   tab.click("Begin a new voyage here")
   tab.click("Cancel")
   expect ship_status(tab) == at_home
-  tab.click("Begin a new voyage here")
-  tab.click("Begin")
+  begin_new_voyage(tab)
   expect ship_status(tab) == ["At Tali Soje 5", "0 jumps, 0 light years"]
 
   saved_text = tab.stored(:local, "ship/quiet") else panic("the voyage was saved")
@@ -120,8 +116,7 @@ test "the helm says that there's no way only if there's none, and otherwise that
     ("tawe-saxa-1", "tawa-toqe-2", "and gave up looking for a course."),
   )
   tab = open_still(address: "/?at={from}")
-  tab.click("Begin a new voyage here")
-  tab.click("Begin")
+  begin_new_voyage(tab)
   tab.visit("/?at={to}")
   expect tab.has_text(css(".far"), why)
 }
@@ -159,13 +154,7 @@ test "a ship that can't be saved still flies, with one warning, and is saved onc
   expect flown[0] != "At Nede Lexe 333"
   expect tab.texts(css("[data-kind=error]")).count(text => text.contains("couldn't be saved")) == 1
 
-  for seed in ["amber", "quiet"] {
-    tab.click("Find a place")
-    tab.type("Address or name", "Nede Lexe 73")
-    tab.type("Seed", seed)
-    tab.click("Look there")
-  }
-
+  for seed in ["amber", "quiet"] { go_by_finder(tab, seed, "Nede Lexe 73") }
   expect ship_status(tab) == flown
   tab.set_storage_full(false)
   tab.click(css("button", showing: "Fly here"))
