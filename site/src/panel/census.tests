@@ -22,3 +22,16 @@ test "the quarters that are shown add up to their region, from the galaxy down t
   expect tab.has_text(css(".page"), "Sector Tali Soje · 32 light years across")
   expect number_in(heading(tab)) == count
 }
+
+test "a sector lists its six brightest stars, and each opens its card" {
+  set_time_limit(2m)
+  tab = open_still(address: "/?at=nede-lexe-73")
+  tab.click("Back to the region")
+  expect heading(tab) == "348 stars"
+  expect tab.texts(css(".tiles .tile")) == [
+    "Nede Lexe 1 Red giant", "Nede Lexe 2 Blue giant", "Nede Lexe 3 White star",
+    "Nede Lexe 4 White star", "Nede Lexe 5 White star", "Nede Lexe 6 Red giant",
+  ]
+  tab.click(css(".tiles .tile:nth-child(2)"))
+  expect heading(tab) == "Nede Lexe 2"
+}

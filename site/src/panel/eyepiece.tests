@@ -1,5 +1,7 @@
-import test_tabs { css, role }
-import ../helpers { heading, open_still }
+import test_tabs { BrowserTab, css, role }
+import ../helpers { go_by_finder, heading, open_still, restore }
+import ../rules/backup { write_backup }
+import ../rules/helpers as samples { entry_at }
 
 with test_tabs
 
@@ -31,6 +33,36 @@ test "a planet's card has its climate" {
   expect tab.texts(css(".facts dd")) == [
     "1.00 × Earth", "0.81 AU", "1.1 × Earth", "23 °C", "1.8 × Earth", "279 days", "1", "No",
     "Daily",
+  ]
+}
+
+// The card's figures, by their labels.
+fn facts(tab: BrowserTab, labels: [Str]) -> List<Text> {
+  (terms, figures) = (tab.texts(css(".facts dt")), tab.texts(css(".facts dd")))
+  labels.map(label => figures[terms.find(label) else panic("the card has that figure")])
+}
+
+test "a giant's card has no shares, and a locked rock's has no air or sunsets" {
+  set_time_limit(2m)
+  tab = open_still(address: "/?at=nede-lexe-73-h")
+  expect tab.count(css(".shares")) == 0
+  expect facts(tab, ["Size", "Temperature", "Air"]) == ["5.8 × Earth", "−135 °C", "Bottomless"]
+  tab.visit("/?at=nede-lexe-73-c")
+  expect tab.count(css(".shares")) == 1
+  expect facts(tab, ["Size", "Air", "Sunsets"]) == ["0.40 × Earth", "None", "Never"]
+}
+
+test "a star with no planets says so, and neither the finder nor a copy finds one there" {
+  set_time_limit(2m)
+  tab = open_still(address: "/?at=nede-lexe-41")
+  expect tab.is_visible("Yellow sun · 0 planets") and tab.is_disabled("Planet")
+  expect tab.is_visible("Nothing circles this star. It's a very quiet one.")
+  go_by_finder(tab, "quiet", "Nede Lexe 41 b")
+  expect tab.texts(role(:alert)) == ["That star has 0 planets."]
+  for button in ["Cancel", "Logbook"] { tab.click(button) }
+  restore(tab, write_backup([entry_at("quiet", "Nede Lexe 41 b", "Nowhere", 0)]))
+  expect tab.texts(role(:alert)) == [
+    "Nothing was restored. Entry 1, “Nede Lexe 41 b” in the galaxy “quiet”, leads to no planet.",
   ]
 }
 

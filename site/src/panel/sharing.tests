@@ -13,6 +13,15 @@ test "a friend who opens a copied link finds the same world, and is told its nam
   expect friend.texts(css("dd")) == tab.texts(css("dd"))
 }
 
+test "a link's name is shown only if it has up to 40 characters" with test_tabs {
+  set_time_limit(2m)
+  wave = "%F0%9F%8C%8A"
+  tab = open_still(address: "/?at=nede-lexe-73-f&name={wave.repeat(40)}")
+  expect tab.is_visible("The sender calls it “{"🌊".repeat(40)}”.")
+  tab.visit("/?at=nede-lexe-73-f&name={wave.repeat(41)}")
+  expect heading(tab) == "Nede Lexe 73 f" and not tab.has_text(css(".page"), "The sender")
+}
+
 type RefusingCopier {}
 
 RefusingCopier is Copier {

@@ -100,6 +100,20 @@ test "a wish is removed, and Undo doesn't put it back over a newer one" {
   expect titles(tab) == []
 }
 
+test "in a full browser, a wish is listed with a warning, and is gone after a reload" {
+  set_time_limit(3m)
+  tab = open_still(address: "/?at=nede-lexe-73")
+  tab.set_storage_full(true)
+  wish_for(tab, [("Least moons", "3")])
+  save_as(tab, "Home")
+  expect titles(tab) == ["Home"]
+  expect tab.has_text(css("body"), "Your changes couldn't be saved on this device.")
+  tab.reload()
+  tab.click("Wishes")
+  wait(100ms)
+  expect titles(tab) == []
+}
+
 test "a world meets a wish for exactly the figures on its card" {
   set_time_limit(3m)
   slug = each("nede-lexe-17-f", "nede-lexe-305-d")

@@ -1,5 +1,5 @@
 import test_tabs { BrowserTab, css, wait }
-import ../helpers { click_sky, heading, open_still, sky, wish_for }
+import ../helpers { click_sky, go_by_finder, heading, open_still, sky, wish_for }
 
 with test_tabs
 
@@ -79,4 +79,51 @@ test "after zooming out, choosing a planet or a star still opens its card" {
   for button in ["Planet", "Neighborhood", "Logbook"] { tab.click(button) }
   click_sky(tab, 300.0, 250.0)
   expect heading(tab) == "Nede Lexe 73"
+}
+
+test "System at a planet leaves the desk's page open, but Back and Forward open a card" {
+  set_time_limit(3m)
+  tab = open_still(address: "/?at=nede-lexe-73-f")
+  for button in ["Rumors", "System"] { tab.click(button) }
+  expect heading(tab) == "The rumor desk" and tab.address() == "/?galaxy=quiet&at=nede-lexe-73"
+  tab.back()
+  expect heading(tab) == "Nede Lexe 73 f"
+  tab.click("Rumors")
+  tab.forward()
+  expect heading(tab) == "Nede Lexe 73"
+
+  // It makes no difference to zooming out that the planet was reached by Back.
+  tab.back()
+  for button in ["Rumors", "System"] { tab.click(button) }
+  expect heading(tab) == "The rumor desk"
+  tab.back()
+  tab.click("Rumors")
+  zoom_out(tab, :button)
+  expect heading(tab) == "The rumor desk" and tab.address() == "/?galaxy=quiet&at=nede-lexe-73"
+}
+
+test "a click on empty space turns the desk only if it lets go of a star, and a new galaxy does" {
+  set_time_limit(3m)
+  tab = open_still(address: "/?at=yaja-sava-1")
+  for button in ["Neighborhood", "Logbook"] { tab.click(button) }
+  click_sky(tab, 100.0, 150.0)
+  expect tab.address() == "/?galaxy=quiet" and heading(tab).contains("star")
+  tab.click("Logbook")
+  click_sky(tab, 100.0, 150.0)
+  expect heading(tab) == "0 worlds named"
+  go_by_finder(tab, "amber")
+  expect heading(tab) == "1,000,000,000 stars"
+}
+
+test "a wish's link opens Wishes even if it has a planet, whose card can still be asked for" {
+  set_time_limit(3m)
+  tab = open_still(address: "/?at=nede-lexe-73-f&wish=rings:yes")
+  expect heading(tab) == "Wish for a world"
+  tab.click("System")
+  expect heading(tab) == "Wish for a world"
+  for button in ["Rumors", "Planet"] { tab.click(button) }
+  for _ in 0..2 { tab.back() }
+  expect heading(tab) == "Wish for a world"
+  tab.click("Planet")
+  expect heading(tab) == "Nede Lexe 73 f"
 }

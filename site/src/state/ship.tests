@@ -144,6 +144,17 @@ test "ships that an earlier version saved are where they were left, and fly on b
   expect tab.stored(:local, "fleet") == old_fleet
 }
 
+test "a new voyage outranks the ship that an earlier version saved, and only in its own galaxy" {
+  set_time_limit(3m)
+  tab = open_still(address: "/?at=tali-soje-5")
+  tab.store(:local, "fleet", old_fleet)
+  expect ship_status(tab)[0] == "At Nede Leqe 5"
+  begin_new_voyage(tab)
+  tab.reload()
+  expect ship_status(tab) == ["At Tali Soje 5", "0 jumps, 0 light years"]
+  expect status_in(tab, "amber") == ["At Remo Dimi 5", "22 jumps, 98 light years"]
+}
+
 test "a ship that can't be saved still flies, with one warning, and is saved once there's room" {
   set_time_limit(3m)
   tab = open_still(address: "/?at=nede-lexe-333")
