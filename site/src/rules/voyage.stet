@@ -18,8 +18,10 @@ pub type Voyage {
 
 pub Voyage is Json { is_saved = true }
 
+pub const ship_key_prefix = "ship/"
+
 // The key that a galaxy's voyage is saved under.
-pub fn ship_key(seed: Str) -> Text { "ship/{seed}" }
+pub fn ship_key(seed: Str) -> Text { "{ship_key_prefix}{seed}" }
 
 pub proof fn ships_are_saved_apart(seed: Str, other: Str) {
   claim (ship_key(seed) == ship_key(other)) == (seed == other)
@@ -43,30 +45,47 @@ pub fn Voyage.jump(edit self, from: Star, to: Star) -> Bool {
   true
 }
 
-// There's a voyage for each galaxy, by its seed.
-pub type Fleet { voyages: Map<Text, Voyage> = Map() }
-pub Fleet is Json
+// The ships that one tab knows of, by their galaxies' seeds.
+pub type Fleet { ships: Map<Text, Ship> = Map() }
+
+// `last_saved` is what was saved when the tab last looked. It lags behind `voyage` if a save fails.
+data Ship { voyage: Voyage, last_saved: Voyage? }
 
 pub fn Fleet.new() -> Fleet { Fleet {} }
 
-pub fn Fleet.kept_for(self, seed: Str) -> Voyage? { @voyages.get(seed) }
+pub fn Fleet.kept_for(self, seed: Str) -> Voyage? { @ships.get(seed)?.voyage }
 
-// Takes in a voyage that was saved.
-pub fn Fleet.keep(edit self, seed: Str, voyage: Voyage) {
-  claim identical(@kept_for(seed), some(voyage))
+fn Fleet.last_saved(self, seed: Str) -> Voyage? { try @ships.get(seed)?.last_saved }
+
+// A saved voyage wins if it's news to this tab. Otherwise the tab's own does, so that a ship which
+// couldn't be saved isn't pulled back.
+pub fn Fleet.take_in(edit self, seed: Str, saved: Voyage) {
+  spec is_news = (old self).last_saved(seed) != saved
+  claim if is_news {
+    identical(@kept_for(seed), some(saved)) and identical(@last_saved(seed), some(saved))
+  } else {
+    identical(self, old self)
+  }
+
   claim @differs_only_in(seed, old self)
 
-  @voyages[seed] = voyage
+  if @last_saved(seed) != saved { @ships[seed] = Ship { voyage: saved, last_saved: saved } }
+}
+
+fn Fleet.move(edit self, seed: Str, voyage: Voyage) {
+  claim identical(@last_saved(seed), (old self).last_saved(seed))
+
+  @ships[seed] = Ship { voyage, last_saved: @last_saved(seed) }
 }
 
 // A saved voyage is ignored if its ship is at no star, which takes an edit by hand.
 pub fn Fleet.voyage_in(self, galaxy: Galaxy) -> Voyage {
   claim star_at(galaxy, result.ship) is not none
-  claim if @voyages.get(galaxy.seed) is some(kept) and star_at(galaxy, kept.ship) is not none {
+  claim if @kept_for(galaxy.seed) is some(kept) and star_at(galaxy, kept.ship) is not none {
     identical(result, kept)
   }
 
-  if @voyages.get(galaxy.seed) is some(saved) and star_at(galaxy, saved.ship) is not none {
+  if @kept_for(galaxy.seed) is some(saved) and star_at(galaxy, saved.ship) is not none {
     return saved
   }
 
@@ -87,7 +106,7 @@ pub fn Fleet.jump(edit self, galaxy: Galaxy, from: Address, to: Address) -> Bool
   (some(here), some(there)) = (star_at(galaxy, from), star_at(galaxy, to)) else return false
   var voyage = @voyage_in(galaxy)
   if not voyage.jump(here, there) { return false }
-  @voyages[galaxy.seed] = voyage
+  @move(galaxy.seed, voyage)
   true
 }
 
@@ -97,7 +116,7 @@ pub fn Fleet.begin_voyage(edit self, galaxy: Galaxy, start: Star) {
   claim @voyage_in(galaxy) == Voyage { ship: start.address, jumps: 0, light_years: 0.0 }
   claim @differs_only_in(galaxy.seed, old self)
 
-  @voyages[galaxy.seed] = Voyage(start.address)
+  @move(galaxy.seed, Voyage(start.address))
 }
 
 spec fn is_one_jump(galaxy: Galaxy, from: Address, to: Address) -> Bool {
@@ -108,7 +127,7 @@ spec fn is_one_jump(galaxy: Galaxy, from: Address, to: Address) -> Bool {
 
 spec fn Fleet.differs_only_in(self, seed: Str, earlier: Fleet) -> Bool {
   every other: Text {
-    other == seed or identical(@voyages.get(other), earlier.voyages.get(other))
+    other == seed or identical(@ships.get(other), earlier.ships.get(other))
   }
 }
 

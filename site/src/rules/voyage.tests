@@ -33,7 +33,7 @@ test "a jump that's short only in another galaxy is refused" {
   expect fleet.jump(quiet, home, neighbors_of(quiet, home)[0])
 }
 
-test "each galaxy's ship moves and retires by itself, and all of them are saved" {
+test "each galaxy's ship moves and retires by itself, and its voyage survives being saved" {
   (quiet, amber) = (Galaxy("quiet"), Galaxy("amber"))
   var fleet = Fleet()
   for galaxy in [quiet, amber, quiet] {
@@ -42,7 +42,23 @@ test "each galaxy's ship moves and retires by itself, and all of them are saved"
   }
 
   expect fleet.voyage_in(quiet).jumps == 2 and fleet.voyage_in(amber).jumps == 1
-  expect json.decode<Fleet>(json.encode(fleet)) == fleet
+  for voyage in [fleet.voyage_in(quiet), fleet.voyage_in(amber)] {
+    expect json.decode<Voyage>(json.encode(voyage)) == voyage
+  }
+
   fleet.begin_voyage(quiet, home_star(quiet))
   expect fleet.voyage_in(quiet).jumps == 0 and fleet.voyage_in(amber).jumps == 1
+}
+
+test "a jump that wasn't saved stands until something else is saved for that ship" {
+  galaxy = Galaxy("quiet")
+  home = home_star(galaxy).address
+  near = neighbors_of(galaxy, home)
+  var fleet = Fleet()
+  fleet.take_in("quiet", Voyage(home))
+  expect fleet.jump(galaxy, home, near[0])
+  fleet.take_in("quiet", Voyage(home))
+  expect fleet.voyage_in(galaxy).ship == near[0]
+  fleet.take_in("quiet", Voyage(near[1]))
+  expect fleet.voyage_in(galaxy) == Voyage(near[1])
 }

@@ -42,7 +42,7 @@ pub action fly(route: Route, goal: Place) {
   seconds = (6.0 / F64(route.jumps())).clamp(0.12, 0.7)
   for leg in 0..route.jumps() {
     await animate(seconds, share => @flight = Flight { route, leg, share })
-    if not jump(route.stars[leg], route.stars[leg + 1]) {
+    if not dock.jump(target.galaxy, route.stars[leg].address, route.stars[leg + 1].address) {
       @flight = none
       toasts.show("The flight is off, because another tab has moved the ship.", kind: :warning)
       return
@@ -61,14 +61,5 @@ pub fn stop() {
 
 pub fn begin_voyage(start: Star) {
   stop()
-  galaxy = target.galaxy
-  _ = dock.change(galaxy.seed, it => {
-    it.begin_voyage(galaxy, start)
-    true
-  })
-}
-
-fn jump(from: Star, to: Star) -> Bool {
-  galaxy = target.galaxy
-  dock.change(galaxy.seed, it => it.jump(galaxy, from.address, to.address))
+  dock.begin_voyage(target.galaxy, start)
 }
