@@ -2,6 +2,7 @@
 import extra/gestures { Motion }
 import ../rules/address { Place }
 import ../rules/star { Star }
+import ../state/choosing
 import ../state/target
 import ../state/telescope
 import ./camera { Pixel }
@@ -26,9 +27,9 @@ pub fn tap(pixel: Pixel) {
     telescope.visit(place)
   } else if star_under(pixel) is some(star) {
     place = Place { star: star.address }
-    if star == target.star { telescope.visit(place) } else { target.choose(place) }
+    if star == target.star { telescope.visit(place) } else { choosing.pick(place) }
   } else if telescope.level == :neighborhood {
-    target.choose(none)
+    choosing.pick(none)
   }
 }
 

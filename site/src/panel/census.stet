@@ -4,6 +4,7 @@ import ../rules/address { Place, sector_name }
 import ../rules/galaxy { Region }
 import ../rules/square { light_years }
 import ../rules/star { numbered }
+import ../state/choosing
 import ../state/desk
 import ../state/ship
 import ../state/target
@@ -57,7 +58,7 @@ pub view Census(region: Region) {
 
 // A chosen star is let go, or its card would take the place of the counts on the way down.
 fn look_into(region: Region) {
-  target.choose(none)
+  choosing.pick(none)
   telescope.glide_to(Shot.framing(region.square))
 }
 

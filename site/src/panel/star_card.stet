@@ -3,8 +3,8 @@ import ../rules/address { Place }
 import ../rules/planet { Planet }
 import ../rules/rounding { rounded }
 import ../rules/star { Star }
+import ../state/choosing
 import ../state/logbook
-import ../state/target
 import ../state/telescope
 import ./facts { Fact }
 import ./helm { Helm }
@@ -18,7 +18,7 @@ pub view StarCard(star: Star, planets: [Planet]) {
 
   fn leave() {
     telescope.look_around(star)
-    target.choose(none)
+    choosing.pick(none)
   }
 
   <div class="title">

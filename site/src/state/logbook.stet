@@ -20,6 +20,7 @@ pub live is_complete = not @is_loading and not @is_refused
 
 pub live entries = entries_in(@records.all)
 pub live discoveries = discoveries_in(target.galaxy, @entries.values())
+pub live named_places = @discoveries.map(discovery => discovery.planet.place)
 pub live wonders_found = Set.of(@discoveries.flat_map(discovery => discovery.wonders))
 
 // The other galaxies that have named worlds.

@@ -18,6 +18,9 @@ pub live star: Star? = if @place is some(place) { star_at(@galaxy, place.star) }
 pub live planets: List<Planet> = if @star is some(star) { planets_of(star) } else { [] }
 pub live planet: Planet? = @planets.first_where(planet => planet.place == @place)
 
+// The address of the chosen planet, or else of the chosen star.
+pub live chosen: Place? = @star.map(star => Place { star: star.address, orbit: @planet?.orbit })
+
 // A shared link may carry the name that its sender gave the planet.
 pub live senders_name = read_name(router.query("name") else "")
 
@@ -35,7 +38,8 @@ pub fn link_to(seed: Str, place: Place?) -> Href {
   if place is some(known) { "?galaxy={seed}&at={known.slug()}" } else { "?galaxy={seed}" }
 }
 
-pub fn choose(place: Place?) {
+// This and `step_to` only change the address. The rest of the page chooses through `choosing`.
+pub fn replace_with(place: Place?) {
   if (place?.slug() else "") != @asked { router.replace(link_to(@seed, place)) }
 }
 

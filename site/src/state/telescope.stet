@@ -11,6 +11,7 @@ import ../rules/route { Route }
 import ../rules/square { Point, light_years }
 import ../rules/star { Star }
 import ./animation { animate }
+import ./choosing
 import ./desk { Lead }
 import ./target
 
@@ -76,14 +77,13 @@ pub fn resize(width: F64, height: F64) {
 
 // Chooses a star or a planet, and goes close to it.
 pub fn visit(place: Place) {
-  target.step_to(place)
-  desk.turn_to(:telescope)
+  choosing.visit(place)
   glide_to(shot_of_target())
 }
 
 // Zooms out from a planet to its whole system.
 pub fn draw_back() {
-  desk.leave_planet(is_step: true)
+  choosing.step_back_from_planet()
   glide_to(shot_of_target())
 }
 
@@ -166,14 +166,14 @@ fn aim(motion: Motion) -> Shot {
     if goal is some(shot) { return @settled.shot.approach(shot, motion.scale) }
   }
 
-  if motion.scale < 1.0 and span > 0.7 * system_span { desk.leave_planet() }
+  if motion.scale < 1.0 and span > 0.7 * system_span { choosing.leave_planet() }
   @settled.follow(motion, homing_span)
 }
 
 // The choice is made once on the way in, since what's chosen then slides away from the pointer.
 fn home_on_star(pointer: Pixel) -> Shot? {
   if @settled.shot.span >= homing_span or not is_in_view(system_shot()) {
-    target.choose(Place { star: (try star_near(pointer, F64.infinity())).address })
+    choosing.pick(Place { star: (try star_near(pointer, F64.infinity())).address })
   }
 
   system_shot()
@@ -181,7 +181,7 @@ fn home_on_star(pointer: Pixel) -> Shot? {
 
 fn home_on_planet(pointer: Pixel) -> Shot? {
   if not is_in_view(@chosen_body?.close_up()) {
-    target.choose((try body_near(pointer, F64.infinity())).planet.place)
+    choosing.pick((try body_near(pointer, F64.infinity())).planet.place)
   }
 
   @chosen_body?.close_up()
