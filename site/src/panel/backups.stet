@@ -12,7 +12,7 @@ import ./wording { counted }
 pub view Backups() {
   <p class="muted">"Unless you save a copy, your logbook lives only in this browser."</p>
   <div class="row">
-    <button class="small" disabled={not logbook.is_complete} on.click={save_copy()}>
+    <button class="small" disabled={logbook.reading != :done} on.click={save_copy()}>
       <Icon name={icons.download}/>
       "Save a copy"
     </button>

@@ -76,7 +76,7 @@ pub view Finder(on.close) {
         </small>
       </label>
       if @miss is some(miss) {
-        <p class="alert warning" role="alert">{explain(miss, logbook.is_complete)}</p>
+        <p class="alert warning" role="alert">{explain(miss, logbook.reading == :done)}</p>
       }
       if not @listed.is_empty() {
         <Worlds list={@list} unlisted={@found.size - @listed.size}/>

@@ -7,7 +7,7 @@ import ../state/telescope
 import ./backups { Backups }
 import ./portrait { Portrait }
 import ./sharing { ShareButton }
-import ./unread { Unread }
+import ./unread { LogbookNotice }
 import ./wording { counted }
 
 pub view LogbookPage() {
@@ -15,17 +15,13 @@ pub view LogbookPage() {
     <p class="eyebrow">
       "Your logbook for the galaxy " <span class="seed">"“{target.seed}”"</span>
     </p>
-    if logbook.is_complete {
+    if logbook.reading == :done {
       <h2>"{counted(logbook.discoveries.size, "world")} named"</h2>
     }
   </hgroup>
-  if logbook.is_loading {
-    <p class="muted">"Opening your logbook…"</p>
-  } else if logbook.is_refused {
-    <Unread what="Your logbook" meanwhile="it can't be shown, copied or changed"/>
-  }
+  <LogbookNotice reading={logbook.reading} meanwhile="it can't be shown, copied or changed"/>
   <Backups/>
-  if logbook.is_complete { <Contents/> }
+  if logbook.reading == :done { <Contents/> }
 }
 
 view Contents() {

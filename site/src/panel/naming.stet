@@ -4,23 +4,20 @@ import drafts
 import editing { Draft }
 import form_state
 import unicode
-import ../rules/entry { Entry, World, key_for, longest_name, read_name }
+import ../rules/entry { Entry, longest_name, read_name }
 import ../rules/planet { Planet }
+import ../rules/shelf { key_for }
 import ../state/logbook
 import ../state/target
-import ./unread { Unread }
+import ./unread { LogbookNotice }
 
 // Only a world that the ship is at can be named, but its entry can be changed from anywhere.
 pub view Naming(planet: Planet, is_ship_here: Bool) {
   var is_editing = drafts.exists(draft_name(planet))
+  live reading = logbook.reading_of(target.world_at(planet.place))
 
-  if logbook.is_loading {
-    <p class="muted">"Opening your logbook…"</p>
-  } else if not logbook.has_read(World { seed: target.seed, place: planet.place }) {
-    <Unread
-      what={if logbook.is_refused { "Your logbook" } else { "This world's logbook entry" }}
-      meanwhile="no name or note can be saved here"
-    />
+  if @reading != :done {
+    <LogbookNotice reading={@reading} meanwhile="no name or note can be saved here"/>
   } else if logbook.entry_for(planet.place) is some(entry) {
     if @is_editing {
       <EntryForm planet={planet} entry={entry} on.done={@is_editing = false}/>
@@ -40,7 +37,7 @@ pub view Naming(planet: Planet, is_ship_here: Bool) {
 }
 
 // Each world keeps its own unsaved words.
-fn draft_name(planet: Planet) -> Text { key_for(target.seed, planet.place) }
+fn draft_name(planet: Planet) -> Text { key_for(target.world_at(planet.place)) }
 
 data Words { name: Text, note: Text }
 

@@ -36,9 +36,6 @@ pub fn Entry.shown_name(self) -> Text {
   if is_invisible(@name) { @place().text() } else { @name }
 }
 
-// A world's own key, under which the form saves its entry.
-pub fn key_for(seed: Str, place: Place) -> Text { "{place.slug()} in {seed}" }
-
 pub data Discovery { entry: Entry, star: Star, planet: Planet, wonders: List<Wonder> }
 
 // The entries that are about one galaxy's planets, newest first.

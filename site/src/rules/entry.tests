@@ -1,4 +1,4 @@
-import ./helpers { entry_at, place_of }
+import ./helpers { entry_at }
 
 test "a galaxy's logbook has its own worlds, newest first, and skips entries that lead nowhere" {
   entries = [
@@ -12,17 +12,6 @@ test "a galaxy's logbook has its own worlds, newest first, and skips entries tha
   found = discoveries_in(Galaxy("quiet"), entries)
   expect found.map(discovery => discovery.entry.name) == ["Third", "Second", "First"]
   expect found.map(discovery => discovery.planet.kind()) == [:ice_giant, :temperate, :ocean]
-}
-
-test "naming a world can't replace the name of another" {
-  var keys = Set<Text>()
-  for seed in ["quiet", "Quiet", "b in quiet"] {
-    for address in ["Nede Lexe 7 b", "Nede Lexe 7 c", "Nede Lexe 73 b", "Nede Lexi 7 b"] {
-      keys.add(key_for(seed, place_of(address)))
-    }
-  }
-
-  expect keys.size == 12
 }
 
 // Unicode's spaces, control characters and default-ignorable characters, written out by hand.

@@ -1,13 +1,20 @@
 // The browser stores the logbook as records under keys, and when two tabs save under one key, the
 // later wins. So a restore never saves under a world's own key, which another tab may have just
 // used. It has keys of its own, which sort later, and a world's entry is its first record.
-import ./entry { Entry, World, key_for }
+import ./entry { Entry, World }
 
 pub type Records = Map<Text, Entry>
 
+// A world's own key, under which the form saves its entry.
+pub fn key_for(world: World) -> Text { "{world.place.slug()} in {world.seed}" }
+
 // `batch` is different for each restore, and is larger for a later one.
-pub fn restored_key(batch: Str, entry: Entry) -> Text {
-  "~{batch} {key_for(entry.seed, entry.place())}"
+pub fn restored_key(batch: Str, world: World) -> Text { "~{batch} {key_for(world)}" }
+
+// Whether one of these may be the world's own key, or one that a restore gave it.
+pub fn has_key_for(keys: [Text], world: World) -> Bool {
+  own_key = key_for(world)
+  keys.any(key => key.ends_with(own_key))
 }
 
 // Each world's entry.

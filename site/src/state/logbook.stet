@@ -2,21 +2,33 @@ import page
 import storage
 import widgets/toasts
 import ../rules/address { Place }
-import ../rules/entry { Discovery, Entry, Name, World, discoveries_in, key_for }
+import ../rules/entry { Discovery, Entry, Name, World, discoveries_in }
 import ../rules/galaxy { Galaxy }
 import ../rules/planet { Planet }
-import ../rules/shelf { Sorting, entries_in, restored_key, sort_out }
+import ../rules/shelf { Sorting, entries_in, has_key_for, key_for, restored_key, sort_out }
 import ./target
 
 live records = storage.records<Entry>("logbook")
 
-pub live is_loading = @records.is_loading
+// Whether this tab knows what's saved. Unless it's `done`, there may be an entry that isn't here,
+// which mustn't be denied or replaced.
+pub type Reading =
+  | under_way
+  | refused  // The browser refused the latest read.
+  | damaged  // One world's entry can't be understood. It's never said of the whole logbook.
+  | done
 
-// Whether the browser refused the latest read. Any world may then have an entry that isn't here.
-pub live is_refused = @records.is_unavailable
+pub live reading: Reading = if @records.is_loading {
+  :under_way
+} else if @records.is_unavailable {
+  :refused
+} else {
+  :done
+}
 
-// Whether all that the browser has saved has been read.
-pub live is_complete = not @is_loading and not @is_refused
+pub fn reading_of(world: World) -> Reading {
+  if @reading == :done and has_key_for(@records.unreadable, world) { :damaged } else { @reading }
+}
 
 pub live entries = entries_in(@records.all)
 pub live discoveries = discoveries_in(target.galaxy, @entries.values())
@@ -35,20 +47,14 @@ pub fn discoveries_for(seed: Str) -> List<Discovery> {
   if @other_seeds.has(seed) { discoveries_in(Galaxy(seed), @entries.values()) } else { [] }
 }
 
-pub fn entry_for(place: Place) -> Entry? { @entries.get(World { seed: target.seed, place }) }
+pub fn entry_for(place: Place) -> Entry? { @entries.get(target.world_at(place)) }
 
 pub fn name_of(place: Place) -> Text? { entry_for(place)?.shown_name() }
 
-// Whether this tab knows what's saved for a world. If it doesn't, it mustn't change that.
-pub fn has_read(world: World) -> Bool {
-  // A restored entry's key ends with its world's own.
-  own_key = key_for(world.seed, world.place)
-  @is_complete and not @records.unreadable.any(key => key.ends_with(own_key))
-}
-
 fn store(entry: Entry) {
-  if not has_read(entry.world()) { panic("only an entry that has been read can be replaced") }
-  @records.set(key_for(entry.seed, entry.place()), entry)
+  world = entry.world()
+  if reading_of(world) != :done { panic("only an entry that has been read can be replaced") }
+  @records.set(key_for(world), entry)
 }
 
 // A world that's renamed keeps its date.
@@ -69,22 +75,22 @@ pub action strike_out(entry: Entry) {
   if not is_undone { return }
 
   // The world may have been given a new name meanwhile.
-  await until has_read(entry.world())
+  await until reading_of(entry.world()) == :done
   if not @entries.has(entry.world()) { store(entry) }
 }
 
 // Adds the worlds that aren't named here. If the browser can't store them, it adds none of them
 // and gives none.
 pub fn add_missing(file: [Entry]) -> Sorting? {
-  await until not @records.is_loading
-  if @is_refused { return none }
+  await until @reading != :under_way
+  if @reading == :refused { return none }
   sorting = sort_out(file, @entries)
   if sorting.new.is_empty() { return sorting }
 
   batch = "{Clock.now().sort_key()} {page.uuid()}"
-  for entry in sorting.new { @records.set(restored_key(batch, entry), entry) }
+  for entry in sorting.new { @records.set(restored_key(batch, entry.world()), entry) }
   if await is_stored() { return sorting }
-  for entry in sorting.new { @records.remove(restored_key(batch, entry)) }
+  for entry in sorting.new { @records.remove(restored_key(batch, entry.world())) }
   none
 }
 

@@ -2,7 +2,7 @@
 // so a link always shows what its sender saw.
 import router
 import ../rules/address { Place }
-import ../rules/entry { read_name }
+import ../rules/entry { World, read_name }
 import ../rules/galaxy { Galaxy }
 import ../rules/planet { Planet, planets_of }
 import ../rules/seed { read_seed }
@@ -33,6 +33,8 @@ pub live is_missing = if @place?.orbit is none {
 } else {
   @planet is none
 }
+
+pub fn world_at(place: Place) -> World { World { seed: @seed, place } }
 
 pub fn link_to(seed: Str, place: Place?) -> Href {
   if place is some(known) { "?galaxy={seed}&at={known.slug()}" } else { "?galaxy={seed}" }

@@ -25,7 +25,7 @@ data Question { wish: Wish, seed: Text, ship: Address, named: Set<Place> }
 
 live question: Question? = if @sought is some(wish)
     and ship.flight is none
-    and not logbook.is_loading {
+    and logbook.reading != :under_way {
   Question { wish, seed: target.seed, ship: ship.star.address, named: Set.of(logbook.named_places) }
 } else {
   none
