@@ -4,7 +4,7 @@ import drafts
 import editing { Draft }
 import form_state
 import unicode
-import ../rules/entry { Entry, longest_name, read_name }
+import ../rules/entry { Entry, judge_name, longest_name, read_name }
 import ../rules/planet { Planet }
 import ../rules/shelf { key_for }
 import ../state/logbook
@@ -45,7 +45,7 @@ view EntryForm(planet: Planet, entry: Entry?, on.done) {
   var draft = Draft.of(Words { name: entry?.shown_name() else "", note: entry?.note else "" })
 
   // The field has no maxlength, which would count most emoji twice, and cut a name short.
-  live is_too_long = unicode.trim(@draft.name.text()).char_count() > longest_name
+  live verdict = judge_name(@draft.name.text())
 
   // Taking an Edit makes the form ask before it saves over what another tab has written.
   fn save(change: calls.Edit<Words>) {
@@ -68,10 +68,10 @@ view EntryForm(planet: Planet, entry: Entry?, on.done) {
       placeholder="Name this world"
       autocomplete="off"
       autofocus={entry is not none}
-      aria-invalid={if @is_too_long { "true" }}
+      aria-invalid={if @verdict == :too_long { "true" }}
       value={edit @draft.name}
     />
-    if @is_too_long {
+    if @verdict == :too_long {
       <p class="alert warning" role="alert">
         "That name is too long. It can have up to {longest_name} characters."
       </p>
@@ -79,9 +79,7 @@ view EntryForm(planet: Planet, entry: Entry?, on.done) {
     <input aria-label="Note" placeholder="Add a note, if you like" value={edit @draft.note}/>
     <drafts.Autosave name={draft_name(planet)}/>
     <div class="row">
-      <button class="primary" disabled={read_name(@draft.name.text()) is none}>
-        "Save to logbook"
-      </button>
+      <button class="primary" disabled={@verdict is not :good(_)}>"Save to logbook"</button>
       if entry is not none {
         <button
           type="button"

@@ -12,8 +12,18 @@ pub const longest_name = 40
 // An old entry's name may be invisible, though `read_name` accepts no such name.
 pub type Name = Text where 1 <= it.char_count() <= longest_name
 
+pub type Verdict = good(Name) | empty | too_long
+
+// The rule for a name that's typed or comes in a link, and for a wish's title.
+pub fn judge_name(typed: Str) -> Verdict {
+  trimmed = unicode.trim(typed)
+  if trimmed == "" { return :empty }
+  name = Name.of(trimmed) else return :too_long
+  if is_invisible(typed) { :empty } else { :good(name) }
+}
+
 pub fn read_name(typed: Str) -> Name? {
-  if is_invisible(typed) { none } else { Name.of(unicode.trim(typed)) }
+  if judge_name(typed) is :good(name) { name } else { none }
 }
 
 fn is_invisible(text: Str) -> Bool {
@@ -69,3 +79,5 @@ pub fn discoveries_in(galaxy: Galaxy, entries: [Entry]) -> List<Discovery> {
 
 expect read_name("\u{a0} Haven ") == "Haven" and read_name(" \u{3000}") is none
 expect read_name("é".repeat(40)) is not none and read_name("e".repeat(41)) is none
+expect judge_name(" ") == :empty and judge_name("\u{200b}".repeat(40)) == :empty
+expect judge_name("🌊".repeat(41)) == :too_long and judge_name("\u{200b}".repeat(41)) == :too_long
