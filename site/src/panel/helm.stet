@@ -2,9 +2,9 @@
 import icons { Icon }
 import widgets/dialog
 import ../rules/address { Place }
+import ../rules/navigator { plotting_light_years }
 import ../rules/rounding { rounded }
 import ../rules/route { jump_light_years }
-import ../rules/search { plotting_light_years }
 import ../rules/star { Star }
 import ../state/ship
 import ./wording { trip }

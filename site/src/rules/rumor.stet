@@ -1,10 +1,11 @@
 // The rumor desk makes nothing up. It searches outward from the ship, and tells of what it finds.
 import ./address { Address, Place }
+import ./chart { copies }
 import ./galaxy { Galaxy }
 import ./planet { Planet, planets_of }
 import ./route { Route }
-import ./search { nearest_routes }
-import ./star { Star, StarKind }
+import ./search { Search, stays_among }
+import ./star { Star, StarKind, star_at }
 import ./wonder { Wonder }
 
 // The desk asks after this many systems besides the ship's, so the rarest worlds take some travel.
@@ -97,4 +98,54 @@ fn add_news(edit rumors: List<Rumor>, route: Route, named: [Place]) {
       if is_news { rumors.push(Rumor { wonder, planet, route }) }
     }
   }
+}
+
+// Routes to the other stars that are fewest jumps from an address, nearest first.
+pub fn nearest_routes(galaxy: Galaxy, from: Address, most: Size) -> List<Route> {
+  claim every route in result {
+    route.sets_out_from(galaxy, from) and route.end().address != from
+  }
+
+  claim every later in 0..result.size {
+    every earlier in 0..later { result[earlier].end().address != result[later].end().address }
+  }
+
+  // It stops short only if there's nowhere else that any chain of jumps leads.
+  claim result.size <= most
+  claim if result.size < most {
+    every route: Route {
+      if route.sets_out_from(galaxy, from) and route.end().address != from {
+        any found in result { identical(found.end(), route.end()) }
+      }
+    }
+  }
+
+  start = star_at(galaxy, from) else return []
+  var search = Search(galaxy, start), routes = List<Route>()
+  while routes.size < most {
+    invariant every route in routes { copies(search.given, route.end()) > 0 }
+    invariant every star in search.given {
+      identical(star, start) or any route in routes { identical(route.end(), star) }
+    }
+
+    stop = search.next() else {
+      prove every route: Route {
+        if route.sets_out_from(galaxy, from) { copies(search.given, route.end()) > 0 }
+      } by {
+        stays_among(galaxy, search.given, route, route.jumps())
+      }
+
+      prove every star: Star {
+        if copies(search.given, star) > 0 and star.address != from {
+          any route in routes { identical(route.end(), star) }
+        }
+      }
+
+      return routes
+    }
+
+    if search.route_to(stop) is some(route) { routes.push(route) }
+  }
+
+  routes
 }

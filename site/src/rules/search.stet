@@ -1,18 +1,9 @@
 // A search that spreads from star to star by jumps, and works out each sector as it gets there.
-import ./address { Address }
 import ./chart { Chart, copies }
 import ./galaxy { Galaxy }
 import ./route { Route, can_jump, jump_light_years }
-import ./square { Point, units_per_light_year }
-import ./star { Star, star_at }
-
-// The navigator doesn't try to plot a course that's longer than this, as the crow flies.
-pub const plotting_light_years = 250
-const plotting_range = plotting_light_years * units_per_light_year
-
-// Nor does it try more stars than this from each end. Where the stars are barely joined, an answer
-// can take a million of them, and the page would freeze.
-const plotting_effort = 20_000
+import ./square { Point }
+import ./star { Star }
 
 pub data Stop { star: Star, jumps: Int, came_from: Int? }
 
@@ -153,117 +144,6 @@ pub fn Search.route_to(self, stop: Stop) -> Route? {
   Route.through(backward.reversed())
 }
 
-// Routes to the other stars that are fewest jumps from an address, nearest first.
-pub fn nearest_routes(galaxy: Galaxy, from: Address, most: Size) -> List<Route> {
-  claim every route in result {
-    route.sets_out_from(galaxy, from) and route.end().address != from
-  }
-
-  claim every later in 0..result.size {
-    every earlier in 0..later { result[earlier].end().address != result[later].end().address }
-  }
-
-  // It stops short only if there's nowhere else that any chain of jumps leads.
-  claim result.size <= most
-  claim if result.size < most {
-    every route: Route {
-      if route.sets_out_from(galaxy, from) and route.end().address != from {
-        any found in result { identical(found.end(), route.end()) }
-      }
-    }
-  }
-
-  start = star_at(galaxy, from) else return []
-  var search = Search(galaxy, start), routes = List<Route>()
-  while routes.size < most {
-    invariant every route in routes { copies(search.given, route.end()) > 0 }
-    invariant every star in search.given {
-      identical(star, start) or any route in routes { identical(route.end(), star) }
-    }
-
-    stop = search.next() else {
-      prove every route: Route {
-        if route.sets_out_from(galaxy, from) { copies(search.given, route.end()) > 0 }
-      } by {
-        stays_among(galaxy, search.given, route, route.jumps())
-      }
-
-      prove every star: Star {
-        if copies(search.given, star) > 0 and star.address != from {
-          any route in routes { identical(route.end(), star) }
-        }
-      }
-
-      return routes
-    }
-
-    if search.route_to(stop) is some(route) { routes.push(route) }
-  }
-
-  routes
-}
-
-pub type Course = plotted(Route) | already_there | too_far | no_way | gave_up
-
-pub fn Course.route(self) -> Route? {
-  if self is :plotted(route) { route } else { none }
-}
-
-// Finds a short route, though not always the shortest.
-pub fn plot_course(galaxy: Galaxy, from: Address, to: Address) -> Course {
-  claim match result {
-    :plotted(route) => route.joins(galaxy, from, to)
-    :already_there => from == to
-    :too_far => star_at(galaxy, from) is some(here)
-      and star_at(galaxy, to) is some(there)
-      and here.position().squared_distance(there.position()) > 250_000 * 250_000
-    :no_way => every route: Route { not route.joins(galaxy, from, to) }
-    :gave_up => true
-  }
-
-  (some(start), some(goal)) = (star_at(galaxy, from), star_at(galaxy, to)) else return :no_way
-  if from == to { return :already_there }
-  if start.position().squared_distance(goal.position()) > plotting_range * plotting_range {
-    return :too_far
-  }
-
-  outward = seek(galaxy, start, goal)
-  if outward is not :gave_up { return outward }
-
-  // The goal may be in a pocket, which is much sooner searched from the inside.
-  homeward = seek(galaxy, goal, start)
-  if homeward is :plotted(route) { :plotted(route.reversed()) } else { homeward }
-}
-
-fn seek(galaxy: Galaxy, start: Star, goal: Star) -> Course {
-  proved require start.is_in(galaxy) and goal.is_in(galaxy) and start.address != goal.address
-  claim match result {
-    :plotted(route) => route.joins(galaxy, start.address, goal.address)
-    :no_way => every route: Route {
-      not route.joins(galaxy, start.address, goal.address)
-        and not route.joins(galaxy, goal.address, start.address)
-    }
-    else => result is :gave_up
-  }
-
-  var search = Search(galaxy, start, goal: goal.position())
-  for _ in 0..plotting_effort {
-    invariant copies(search.given, goal) == 0
-
-    stop = search.next() else {
-      proof no_route_crosses(galaxy, search.given, start, goal)
-      proof no_route_crosses(galaxy, search.given, goal, start)
-      return :no_way
-    }
-
-    if stop.star.address == goal.address {
-      return :plotted(search.route_to(stop) else panic("the goal isn't the start"))
-    }
-  }
-
-  :gave_up
-}
-
 // It isn't a method, since a Search's claims don't hold until all of these stars have been added.
 fn add_stops(
   edit stops: List<Stop>,
@@ -316,16 +196,4 @@ pub proof fn stays_among(galaxy: Galaxy, stars: [Star], route: Route, stop: Int)
   claim (copies(stars, route.stars[stop]) > 0) == (copies(stars, route.stars[0]) > 0)
 
   if stop > 0 { stays_among(galaxy, stars, route, stop - 1) }
-}
-
-proof fn no_route_crosses(galaxy: Galaxy, stars: [Star], from: Star, to: Star) {
-  require is_cut_off(galaxy, stars) and from.is_in(galaxy) and to.is_in(galaxy)
-  require (copies(stars, from) > 0) != (copies(stars, to) > 0)
-  claim every route: Route { not route.joins(galaxy, from.address, to.address) }
-
-  prove every route: Route { not route.joins(galaxy, from.address, to.address) } by {
-    if route.joins(galaxy, from.address, to.address) {
-      stays_among(galaxy, stars, route, route.jumps())
-    }
-  }
 }

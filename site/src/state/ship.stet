@@ -1,8 +1,8 @@
 // Each galaxy has its own ship, which stays where it was left.
 import widgets/toasts
 import ../rules/address { Place }
+import ../rules/navigator { Course, plot_course }
 import ../rules/route { Route }
-import ../rules/search { Course, plot_course }
 import ../rules/star { Star, star_at }
 import ./animation { animate }
 import ./dock
