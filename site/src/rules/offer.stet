@@ -4,7 +4,7 @@ import ./chart { copies }
 import ./galaxy { Galaxy }
 import ./planet { Planet, planets_of }
 import ./route { Route }
-import ./search { Search, Stop, stays_among }
+import ./search { Search, Stop, has_been_everywhere }
 import ./star { Star }
 import ./wish { Wish }
 
@@ -78,18 +78,7 @@ fn find_matches(galaxy: Galaxy, ship: Star, wish: Wish, named: Set<Place>, limit
     }
 
     stop = search.next() else {
-      prove every route: Route {
-        if route.sets_out_from(galaxy, ship.address) { copies(search.given, route.end()) > 0 }
-      } by {
-        stays_among(galaxy, search.given, route, route.jumps())
-      }
-
-      prove every star: Star {
-        if copies(search.given, star) > 0 and star.address != ship.address {
-          any asked in found.asked { identical(asked.star, star) }
-        }
-      }
-
+      proof has_been_everywhere(galaxy, ship, search.given)
       return found
     }
 

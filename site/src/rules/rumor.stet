@@ -4,7 +4,7 @@ import ./chart { copies }
 import ./galaxy { Galaxy }
 import ./planet { Planet, planets_of }
 import ./route { Route }
-import ./search { Search, stays_among }
+import ./search { Search, has_been_everywhere }
 import ./star { Star, StarKind, star_at }
 import ./wonder { Wonder }
 
@@ -129,18 +129,7 @@ pub fn nearest_routes(galaxy: Galaxy, from: Address, most: Size) -> List<Route> 
     }
 
     stop = search.next() else {
-      prove every route: Route {
-        if route.sets_out_from(galaxy, from) { copies(search.given, route.end()) > 0 }
-      } by {
-        stays_among(galaxy, search.given, route, route.jumps())
-      }
-
-      prove every star: Star {
-        if copies(search.given, star) > 0 and star.address != from {
-          any route in routes { identical(route.end(), star) }
-        }
-      }
-
+      proof has_been_everywhere(galaxy, start, search.given)
       return routes
     }
 

@@ -189,6 +189,24 @@ proof fn is_the_only_stop_at_its_star(stops: [Stop], index: Int) {
   }
 }
 
+// A search that has run out has given every star that a route from its start can lead to.
+pub proof fn has_been_everywhere(galaxy: Galaxy, start: Star, given: [Star]) {
+  require start.is_in(galaxy) and copies(given, start) > 0 and is_cut_off(galaxy, given)
+  claim every route: Route {
+    if route.sets_out_from(galaxy, start.address) {
+      any star in given { identical(star, route.end()) }
+    }
+  }
+
+  prove every route: Route {
+    if route.sets_out_from(galaxy, start.address) { copies(given, route.end()) > 0 }
+  } by {
+    if route.sets_out_from(galaxy, start.address) {
+      stays_among(galaxy, given, route, route.jumps())
+    }
+  }
+}
+
 // A route never leaves stars that are cut off, or enters them.
 pub proof fn stays_among(galaxy: Galaxy, stars: [Star], route: Route, stop: Int) {
   require is_cut_off(galaxy, stars)
