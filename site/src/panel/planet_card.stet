@@ -13,7 +13,7 @@ import ./facts { Fact }
 import ./helm { Helm }
 import ./naming { Naming }
 import ./sharing { ShareButton }
-import ./wording { celsius, length_of_time }
+import ./wording { length_of_time, temperature }
 
 pub view PlanetCard(star: Star, planet: Planet) {
   <div class="title">
@@ -90,8 +90,8 @@ view Figures(planet: Planet) {
       text={if @starlight == 0.0 { "A glimmer" } else { "{rounded(@starlight)} × Earth" }}
     />
     <Fact label="Distance" text="{rounded(F64(planet.distance) / 1_000.0)} AU"/>
-    <Fact label="Size" text="{rounded(F64(planet.radius) / 100.0)} × Earth"/>
-    <Fact label="Temperature" text={celsius(planet.climate.kelvin)}/>
+    <Fact label="Size" text="{planet.shown_size()} × Earth"/>
+    <Fact label="Temperature" text={temperature(planet.climate.celsius())}/>
     <Fact label="Air" text={@air}/>
     <Fact label="Year" text={length_of_time(planet.year_days)}/>
     <Fact label="Moons" text="{planet.moons}"/>
@@ -102,7 +102,7 @@ view Figures(planet: Planet) {
 
 // Says how the planet came to be as it is.
 fn explain(planet: Planet) -> Str {
-  degrees = planet.climate.kelvin - 273
+  degrees = planet.climate.celsius()
   has_scalding_sea = planet.ground().sea > 0 and degrees >= 100
   match planet.kind() {
     :lava => "It lies so close to its star that the rock itself has melted."

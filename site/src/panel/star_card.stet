@@ -10,7 +10,7 @@ import ./facts { Fact }
 import ./helm { Helm }
 import ./portrait { Portrait }
 import ./sharing { ShareButton }
-import ./wording { celsius, counted }
+import ./wording { counted, temperature }
 
 pub view StarCard(star: Star, planets: [Planet]) {
   live nature = star.nature()
@@ -51,7 +51,7 @@ pub view StarCard(star: Star, planets: [Planet]) {
         <Portrait planet={planet}/>
         <span class="lines">
           <strong>{logbook.name_of(planet.place) else planet.place.text()}</strong>
-          <small>"{planet.kind().label} · {celsius(planet.climate.kelvin)}"</small>
+          <small>"{planet.kind().label} · {temperature(planet.climate.celsius())}"</small>
         </span>
       </button>
     }

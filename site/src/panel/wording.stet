@@ -6,7 +6,7 @@ pub fn counted(count: Int, noun: Str) -> Text {
   if count == 1 { "1 {noun}" } else { "{count.with_commas()} {noun}s" }
 }
 
-pub fn celsius(kelvin: Int) -> Text { "{(kelvin - 273).with_commas()} °C".replace("-", "−") }
+pub fn temperature(celsius: Int) -> Text { "{celsius.with_commas()} °C".replace("-", "−") }
 
 pub fn length_of_time(days: F64) -> Text {
   if days < 2.0 { return "{rounded(days * 24.0)} hours" }
@@ -18,5 +18,5 @@ pub fn trip(route: Route) -> Text {
 }
 
 expect counted(1, "star") == "1 star" and counted(1_200, "star") == "1,200 stars"
-expect celsius(288) == "15 °C" and celsius(30) == "−243 °C"
+expect temperature(15) == "15 °C" and temperature(-243) == "−243 °C"
 expect [0.5, 88.0, 4_383.0].map(length_of_time) == ["12 hours", "88 days", "12 years"]

@@ -31,6 +31,8 @@ pub data Surface { pressure: Int, ice: Percent, sea: Percent, land: Percent }
 // A giant has no surface.
 pub data Climate { starlight: Starlight, kelvin: Int, cloud: Percent, surface: Surface? }
 
+pub fn Climate.celsius(self) -> Int { @kelvin - 273 }
+
 pub fn starlight(luminosity: Luminosity, distance: Distance) -> Starlight {
   min(luminosity * 100_000 / (distance * distance), most_starlight)
 }

@@ -36,3 +36,8 @@ test "a planet that's moved farther out never loses ice" (radius: Radius) {
     distance += distance / 10
   }
 }
+
+test "the Celsius scale begins at 273 K" {
+  earth = climate_of(10_000, 1_000, 100)
+  expect [288, 30].map(kelvin => Climate { ..earth, kelvin }.celsius()) == [15, -243]
+}

@@ -4,6 +4,7 @@ import ./climate {
   Climate, Distance, Luminosity, Radius, Surface, WorldKind, climate_of, smallest_giant,
 }
 import ./dice { Dice, mix }
+import ./rounding { rounded }
 import ./star { Nature, Star }
 
 pub data Planet {
@@ -48,6 +49,9 @@ pub fn planets_of(star: Star) -> List<Planet> {
 }
 
 pub fn Planet.kind(self) -> WorldKind { @climate.kind(@radius) }
+
+// How many times as wide as the Earth it is, as its card shows that and a wish judges it.
+pub fn Planet.shown_size(self) -> Text { rounded(F64(@radius) / 100.0) }
 
 // A giant counts as having no ice, sea or land.
 pub fn Planet.ground(self) -> Surface {

@@ -1,7 +1,6 @@
 // A wish describes a world in the terms of its card.
 import ./climate { WorldKind }
 import ./planet { Planet }
-import ./rounding { rounded }
 import ./star { StarKind }
 
 pub table Figure | label: Str    | unit: Str {
@@ -17,8 +16,8 @@ pub table Figure | label: Str    | unit: Str {
 fn Figure.of(self, planet: Planet) -> F64? {
   surface = planet.climate.surface
   match self {
-    :size => rounded(F64(planet.radius) / 100.0).to_float()
-    :temperature => F64(planet.climate.kelvin - 273)
+    :size => planet.shown_size().to_float()
+    :temperature => F64(planet.climate.celsius())
     :moons => F64(planet.moons)
     :ice => F64((try surface).ice)
     :sea => F64((try surface).sea)
