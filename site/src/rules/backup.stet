@@ -5,7 +5,7 @@ import unicode
 import ./address { Place }
 import ./entry { Entry, Name }
 import ./galaxy { Galaxy }
-import ./planet { planets_of }
+import ./planet { planets_of, site_at }
 import ./seed { read_seed }
 import ./star { star_at }
 
@@ -178,6 +178,5 @@ fn planets_among(entries: [Written]) -> Set<(Text, Text)> {
 
 fn is_planet(galaxy: Galaxy, address: Str) -> Bool {
   place = Place.read(address) else return false
-  star = star_at(galaxy, place.star) else return false
-  place.orbit is some(orbit) and orbit < planets_of(star).size
+  site_at(galaxy, place)?.planet is not none
 }

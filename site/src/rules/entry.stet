@@ -3,7 +3,7 @@ import json { Json }
 import unicode
 import ./address { Address, Orbit, Place }
 import ./galaxy { Galaxy }
-import ./planet { Planet, planets_of }
+import ./planet { Planet, planets_of, site_at }
 import ./star { Star, star_at }
 import ./wonder { Wonder, wonders_of }
 
@@ -71,8 +71,8 @@ pub fn discoveries_in(galaxy: Galaxy, entries: [Entry]) -> List<Discovery> {
     .filter(entry => entry.seed == galaxy.seed)
     .sorted_by(entry => -entry.named_at.ms())
     .filter_map(entry => {
-      star = try star_at(galaxy, entry.star)
-      planet = try planets_of(star).get(entry.orbit)
+      site = try site_at(galaxy, entry.place())
+      (star, planet) = (site.star, try site.planet)
       Discovery { entry, star, planet, wonders: wonders_of(star.nature().kind, planet) }
     })
 }

@@ -1,7 +1,7 @@
 import ./address { Address, Place }
 import ./entry { Entry, Name }
 import ./galaxy { Galaxy }
-import ./planet { Planet, planets_of }
+import ./planet { Planet, site_at }
 import ./square { Square, sector_depth }
 import ./star { Star, star_at, stars_in }
 
@@ -13,8 +13,7 @@ pub fn star_named(address: Str) -> Star {
 }
 
 pub fn planet_named(address: Str) -> Planet {
-  orbit = place_of(address).orbit else panic("it's a planet's")
-  planets_of(star_named(address))[orbit]
+  site_at(Galaxy("quiet"), place_of(address))?.planet else panic("there's a planet there")
 }
 
 pub fn entry_at(seed: Str, address: Str, name: Name, ms: Int) -> Entry {

@@ -4,7 +4,7 @@ import unicode
 import ./address { Place }
 import ./entry { Discovery }
 import ./galaxy { Galaxy }
-import ./planet { planets_of }
+import ./planet { planets_of, site_at }
 import ./star { star_at }
 
 // Capitals, accents and spaces at either end don't matter.
@@ -82,11 +82,11 @@ pub fn look_up(galaxy: Galaxy, typed: Str, named: [Discovery]) -> Place? {
 }
 
 fn miss_at(galaxy: Galaxy, place: Place) -> Miss? {
-  star = star_at(galaxy, place.star)
-    else return :too_few_stars(galaxy.region(place.star.sector()).star_count)
+  site =
+    site_at(galaxy, place) else return :too_few_stars(galaxy.region(place.star.sector()).star_count)
 
-  count = planets_of(star).size
-  if place.orbit is some(orbit) and orbit >= count { :too_few_planets(count) } else { none }
+  lacks_planet = place.orbit is not none and site.planet is none
+  if lacks_planet { :too_few_planets(site.planets.size) } else { none }
 }
 
 // Whether what's typed is the world's name, or a part of it.

@@ -4,8 +4,9 @@ import ./climate {
   Climate, Distance, Luminosity, Radius, Surface, WorldKind, climate_of, smallest_giant,
 }
 import ./dice { Dice, mix }
+import ./galaxy { Galaxy }
 import ./rounding { rounded }
-import ./star { Nature, Star }
+import ./star { Nature, Star, star_at }
 
 pub data Planet {
   place: Place,
@@ -46,6 +47,17 @@ pub fn planets_of(star: Star) -> List<Planet> {
   }
 
   planets
+}
+
+// What an address leads to. `planet` is none if the address names no planet that the star has.
+pub data Site { star: Star, planets: List<Planet>, planet: Planet? }
+
+// It's none if the galaxy has no such star.
+pub fn site_at(galaxy: Galaxy, place: Place) -> Site? {
+  star = try star_at(galaxy, place.star)
+  planets = planets_of(star)
+  planet = if place.orbit is some(orbit) { planets.get(orbit) } else { none }
+  Site { star, planets, planet }
 }
 
 pub fn Planet.kind(self) -> WorldKind { @climate.kind(@radius) }

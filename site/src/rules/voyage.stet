@@ -55,7 +55,7 @@ pub fn Fleet.new() -> Fleet { Fleet {} }
 
 pub fn Fleet.kept_for(self, seed: Str) -> Voyage? { @ships.get(seed)?.voyage }
 
-fn Fleet.last_saved(self, seed: Str) -> Voyage? { try @ships.get(seed)?.last_saved }
+fn Fleet.last_saved(self, seed: Str) -> Voyage? { @ships.get(seed)?.last_saved }
 
 // A saved voyage wins if it's news to this tab. Otherwise the tab's own does, so that a ship which
 // couldn't be saved isn't pulled back.

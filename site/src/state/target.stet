@@ -4,19 +4,20 @@ import router
 import ../rules/address { Place }
 import ../rules/entry { World, read_name }
 import ../rules/galaxy { Galaxy }
-import ../rules/planet { Planet, planets_of }
+import ../rules/planet { Planet, Site, site_at }
 import ../rules/seed { read_seed }
-import ../rules/star { Star, star_at }
+import ../rules/star { Star }
 
 pub live seed = read_seed(router.query("galaxy") else "")
 pub live galaxy = Galaxy(@seed)
 
 live asked = router.query("at") else ""
 live place = Place.read(@asked)
+live site: Site? = if @place is some(place) { site_at(@galaxy, place) } else { none }
 
-pub live star: Star? = if @place is some(place) { star_at(@galaxy, place.star) } else { none }
-pub live planets: List<Planet> = if @star is some(star) { planets_of(star) } else { [] }
-pub live planet: Planet? = @planets.first_where(planet => planet.place == @place)
+pub live star: Star? = @site?.star
+pub live planets: List<Planet> = @site?.planets else []
+pub live planet: Planet? = @site?.planet
 
 // The address of the chosen planet, or else of the chosen star.
 pub live chosen: Place? = @star.map(star => Place { star: star.address, orbit: @planet?.orbit })
