@@ -10,5 +10,7 @@ task follow_density {
   restart on @density
 
   window.match_media("(resolution: {@density}dppx)").on_change(_ => measure())
+
+  // A listener lasts only as long as its task, so this waits to be restarted.
   await until false
 }

@@ -19,6 +19,16 @@ import ./screen
 
 const milliseconds_per_turn = 90_000.0
 
+// A close-up's globe fills up to 0.61 of the map's shorter side, so painting it for this share
+// gives it a pixel of detail for each of the screen's, and a few to spare.
+const close_up_share = 0.7
+
+// The globes of a whole system have this many pixels from pole to pole. A close-up always has more,
+// however small the map is, but is capped since the time to paint it goes as its size squared.
+const system_globe_size = 96
+const least_close_up_size = 128
+const most_close_up_size = 720
+
 // These are by their planets' keys.
 var globes = Map<u32, Globe>()
 
@@ -30,14 +40,16 @@ task paint_planets {
 
   @globes.clear()
   for planet in target.planets {
-    globe = await paint_globe(planet, 96)
+    globe = await paint_globe(planet, system_globe_size)
     if not @globes.has(planet.key) { @globes[planet.key] = globe }
     @revision += 1
   }
 }
 
-live close_up_pixels = 0.7 * min(telescope.camera.width, telescope.camera.height) * screen.density
-live close_up_size = u16(@close_up_pixels.to_int_clamped(128, 720))
+live close_up_pixels =
+  close_up_share * min(telescope.camera.width, telescope.camera.height) * screen.density
+
+live close_up_size = u16(@close_up_pixels.to_int_clamped(least_close_up_size, most_close_up_size))
 
 // How far the chosen planet's close-up has turned, or none until it has been painted.
 var turns: F64? = none

@@ -7,6 +7,7 @@ import ../rules/square { Depth, Point, Square, light_years, sector_depth, side_a
 import ../state/target
 import ../state/telescope
 import ./camera { Camera }
+import ./screen
 
 // This many tiles take about 45 MB.
 const most_tiles = 300
@@ -108,6 +109,4 @@ fn draw_tile(pen: Pen, camera: Camera, square: Square) {
 }
 
 // Tiles have to meet on a whole pixel of the screen, or a seam shows between them.
-fn snap(position: F64) -> F64 {
-  (position * window.device_pixel_ratio).round() / window.device_pixel_ratio
-}
+fn snap(position: F64) -> F64 { (position * screen.density).round() / screen.density }
