@@ -1,5 +1,5 @@
 import test_tabs { css, wait }
-import ./helpers { click_sky, heading, name_world, open_still, sky }
+import ./helpers { at_home, click_sky, heading, name_world, open_still, ship_status, sky }
 
 with test_tabs
 
@@ -21,6 +21,21 @@ test "a click on the galaxy looks five times closer" {
   tab = open_still()
   click_sky(tab, 250.0, 200.0)
   expect tab.has_text(css(".page"), "A region 16,384 light years across")
+}
+
+test "the first world in README.md is chased and named just as it says" {
+  set_time_limit(2m)
+  tab = open_still()
+  tab.click("Go to your ship")
+  expect heading(tab) == "The rumor desk" and ship_status(tab) == at_home
+  tab.click("Chase: A world ocean")
+  expect ship_status(tab) == ["At Nede Lexe 232", "1 jump, 3.8 light years"]
+  expect heading(tab) == "Nede Lexe 232 c" and tab.address() == "/?galaxy=quiet&at=nede-lexe-232-c"
+  expect tab.attribute("Name", "placeholder") == "Name this world"
+  name_world(tab, "Thalassa")
+  tab.click("Logbook")
+  expect heading(tab) == "1 world named" and tab.is_visible("1 of 12 wonders")
+  expect tab.count(css(".gallery .portrait")) == 1
 }
 
 test "on a phone, a newcomer gets from the first screen to a named world" {
